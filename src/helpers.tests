@@ -1,8 +1,21 @@
 // What several files of tests share.
 import time
+import ./closures { Closure, Closures }
 import ./days { Day }
 
 // Reads a date without the code that's being tested.
 pub fn on(text: Str) -> Day {
   (time.Date.parse(text) else panic("the test has a wrong date")).day_number()
+}
+
+// Weekends, Easter 2026, and a recess that spans a new year.
+pub fn usual_closures() -> Closures {
+  Closures {
+    weekdays: [:saturday, :sunday],
+    listed: [
+      Closure { first: on("2026-12-24"), last: on("2027-01-01"), reason: "Winter recess" },
+      Closure { first: on("2026-04-03"), last: on("2026-04-03"), reason: "Good Friday" },
+      Closure { first: on("2026-04-06"), last: on("2026-04-06"), reason: "Easter Monday" },
+    ],
+  }
 }

@@ -1,0 +1,55 @@
+// The days on which the tribunal is closed, and the file that lists them.
+import ./days { Day, Weekday }
+import ./lines { Line }
+
+// Both ends are closed.
+pub data Closure { first: Day, last: Day, reason: Text }
+
+pub data Closures { weekdays: List<Weekday>, listed: List<Closure> }
+
+pub fn Closures.is_open(self, day: Day) -> Bool {
+  claim if @weekdays.has(days.weekday(day)) { not result }
+  claim every closure in @listed {
+    if closure.first <= day <= closure.last { not result }
+  }
+
+  not @weekdays.has(days.weekday(day)) and not @listed.any(closure => closure.covers(day))
+}
+
+fn Closure.covers(self, day: Day) -> Bool { @first <= day <= @last }
+
+// Says why a closed day is closed.
+pub fn Closures.reason(self, day: Day) -> Text {
+  @listed.first_where(closure => closure.covers(day))?.reason else days.weekday(day).title
+}
+
+pub spec fn Closures.is_first_open(self, found: Day, from: Day) -> Bool {
+  from <= found and @is_open(found) and every day in from..found { not @is_open(day) }
+}
+
+// Returns the day itself if it's open, and otherwise the next one that is.
+pub fn Closures.first_open(self, from: Day) -> Day {
+  claim if succeeds { @is_first_open(result, from) }
+  claim if fails {
+    every day in from..=days.last_day { not @is_open(day) }
+  }
+
+  var day = from
+  while not @is_open(day) { day = days.add(day, 1) }
+  day
+}
+
+// Reads lines such as "2026-04-03: Good Friday" and "2026-12-24 to 2027-01-01: Winter recess".
+pub fn parse(text: Str) -> List<Closure> { lines.split(text).map(line => parse_closure(line)) }
+
+fn parse_closure(line: Line) -> Closure {
+  (from, to) = line.key.cut_text(" to ")
+  first = line.date(from)
+  last = line.date(to else from)
+  if last < first { fail line.mistake("the closure ends before it begins") }
+  Closure {
+    first,
+    last,
+    reason: if line.value.is_empty() { "a listed closure" } else { line.value },
+  }
+}

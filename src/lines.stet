@@ -1,0 +1,33 @@
+// The form that all three input files share: lines of "key: value", blank lines and # comments.
+import ./days { Day }
+
+pub data Line {
+  number: Int,
+  key: Text,    // in lower case, with single spaces between its words
+  value: Text,  // empty if the line has no colon
+}
+
+// Why a file or a case is refused. It has no line if something is missing from the whole file.
+pub data Mistake { line: Int?, message: Text }
+
+// Leaves out blank lines and comments.
+pub fn split(text: Str) -> List<Line> {
+  var lines = List<Line>()
+  for index, written in text.trim_prefix("\u{feff}").lines() {
+    if written.is_blank() or written.trim().starts_with("#") { continue }
+    (key, value) = written.cut(':')
+    lines.push(Line { number: index + 1, key: normalized(key), value: (value else "").trim() })
+  }
+
+  lines
+}
+
+// Capitals and extra spaces don't matter in the words of the format.
+pub fn normalized(text: Str) -> Text { text.words().list().join(" ").lower_ascii() }
+
+pub fn Line.mistake(self, message: Str) -> Mistake { Mistake { line: @number, message } }
+
+// Reads a date that's written on this line.
+pub fn Line.date(self, text: Str) -> Day {
+  days.parse(text) else fail @mistake("\"{text}\" isn't a real date in the form YYYY-MM-DD")
+}
