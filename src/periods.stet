@@ -1,0 +1,101 @@
+// Lengths of time such as "30 days", "2 open days" and "1 month", and the day on which each ends.
+import time
+import ./closures { Closures }
+import ./days { Day, PastCalendar }
+import ./lines { Line }
+import ./python_calendar { Calendar }
+
+pub table Unit | noun: Str {
+  days         | "day"
+  open_days    | "open day"
+  months       | "month"
+}
+
+pub type Amount = Int where it >= 1
+pub data Period { amount: Amount, unit: Unit }
+
+// Which day is the first of a period: the one after the event that starts it, or the same one.
+pub table DayOne | offset: u8 {
+  day_after      | 1
+  same_day       | 0
+}
+
+// Says that the period's last day is `end`. Months are left to Python, so nothing is said of them.
+pub spec fn Period.ends_on(
+  self,
+  end: Day,
+  start: Day,
+  day_one: DayOne,
+  closures: Closures,
+) -> Bool {
+  first = if day_one is :day_after { start + 1 } else { start }
+  match @unit {
+    :days => end - first + 1 == @amount
+    :open_days =>
+      first <= end and closures.is_open(end) and count_open(closures, first, end + 1) == @amount
+    :months => true
+  }
+}
+
+spec fn count_open(closures: Closures, from: Int, until: Int) -> Int {
+  decreases max(until - from, 0)
+
+  if until <= from { return 0 }
+  is_open = Day.of(until - 1) is some(day) and closures.is_open(day)
+  count_open(closures, from, until - 1) + if is_open { 1 } else { 0 }
+}
+
+// Returns the period's last day, which may be closed.
+pub fn Period.end(self, start: Day, day_one: DayOne, closures: Closures) -> Day {
+  claim if succeeds { @ends_on(result, start, day_one, closures) }
+
+  first = days.add(start, day_one.offset)
+  match @unit {
+    :days => days.add(first, @amount - 1)
+    :open_days => end_of_open_days(first, @amount, closures)
+    :months => end_of_months(start, @amount, day_one)
+  }
+}
+
+fn end_of_open_days(first: Day, amount: Amount, closures: Closures) -> Day {
+  claim if succeeds {
+    first <= result
+      and closures.is_open(result)
+      and count_open(closures, first, result + 1) == amount
+  }
+
+  var day = first, left: Int = amount
+  loop {
+    invariant first <= day and left >= 1 and count_open(closures, first, day) + left == amount
+
+    if closures.is_open(day) { left -= 1 }
+    if left == 0 { return day }
+    day = days.add(day, 1)
+  }
+}
+
+// If the starting day counts, the period ends a day sooner. But a month that's too short to have
+// the starting day's number has already lost that day, so it runs to its end either way.
+fn end_of_months(start: Day, amount: Amount, day_one: DayOne) -> Day {
+  from = time.Date.from_day_number(start)
+  later = Calendar.add_months(from, amount) else fail PastCalendar {}
+  if day_one is :same_day and later.day == from.day {
+    later.day_number() - 1
+  } else {
+    later.day_number()
+  }
+}
+
+pub fn Period.show(self) -> Text { @amount.with_noun(@unit.noun) }
+
+// Reads a period that's written on this line.
+pub fn parse(line: Line, text: Str) -> Period {
+  from_words(lines.normalized(text))
+    else fail line.mistake("\"{text}\" isn't a period of 1 or more days, open days or months")
+}
+
+fn from_words(words: Str) -> Period? {
+  (digits, some(noun)) = words.cut(' ') else return none
+  amount = try Amount.of(try digits.parse_digits(10))
+  Period { amount, unit: try Unit.all.first_where(unit => unit.noun == noun.trim_suffix("s")) }
+}
