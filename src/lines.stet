@@ -31,3 +31,12 @@ pub fn Line.mistake(self, message: Str) -> Mistake { Mistake { line: @number, me
 pub fn Line.date(self, text: Str) -> Day {
   days.parse(text) else fail @mistake("\"{text}\" isn't a real date in the form YYYY-MM-DD")
 }
+
+// Returns the line that has this key, if there is one. A second one is a mistake.
+pub fn find(lines: [Line], key: Str) -> Line? {
+  found = lines.filter(line => line.key == key)
+  if found.size > 1 { fail found[1].repeated() }
+  found.first()
+}
+
+pub fn Line.repeated(self) -> Mistake { @mistake("\"{@key}\" is given twice") }
