@@ -2,6 +2,7 @@
 import time
 import ./closures { Closure, Closures }
 import ./days { Day }
+import ./tribunal { Tribunal }
 
 // Reads a date without the code that's being tested.
 pub fn on(text: Str) -> Day {
@@ -29,3 +30,5 @@ pub const usual_rules = """
   delivery by email: same day
   delivery by courier: 3 days, or the next open day
   """
+
+pub fn usual_tribunal() -> Tribunal { tribunal.parse(usual_rules, usual_closures().listed) }
