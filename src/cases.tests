@@ -1,0 +1,58 @@
+import ./helpers { on, usual_tribunal }
+
+const plain_case = """
+  case: TC/1
+  decision sent by post: 2026-03-02
+  appeal received: 2026-04-07
+  """
+
+fn read_cases(text: Str) -> List<Case> {
+  split(text).map(entry => entry.parse(usual_tribunal().methods))
+}
+
+// Returns why the plain case is refused once some of its words are changed.
+fn refusal(words: Str, changed: Str) -> Text {
+  _ = read_cases(plain_case.replace(words, changed)) catch mistake {
+    return "{mistake.line else 0}: {mistake.message}"
+  }
+
+  "accepted"
+}
+
+test "a file holds several cases" {
+  found =
+    read_cases("{plain_case}\n\n{plain_case.replace("TC/1", "TC/2").replace("post", "Email")}")
+  expect found.map(case => case.name) == ["TC/1", "TC/2"]
+  expect found.map(case => case.timeline.decision.method.name) == ["post", "email"]
+  expect found[0].timeline.decision.sent == on("2026-03-02")
+  expect found[0].timeline.received == on("2026-04-07")
+}
+
+test "a file has to begin with a case" {
+  expect refusal("case:", "#") == `2: a case begins with "case: NAME"`
+  expect refusal(plain_case, "# Nothing yet") == "0: there are no cases"
+}
+
+test "a case needs a name, a decision and an appeal" {
+  expect refusal("TC/1", "") == "1: the case has no name"
+  expect refusal("decision", "#") == `1: there's no "decision sent by METHOD" line`
+  expect refusal("appeal", "#") == `1: there's no "appeal received" line`
+}
+
+test "a line that's wrong or repeated is refused" {
+  expect refusal("post", "pigeon") == `2: the rules have no "delivery by pigeon"`
+  expect refusal("03-02", "02-29") == `2: "2026-02-29" isn't a real date in the form YYYY-MM-DD`
+  expect refusal("received", "posted") == `3: "appeal posted" isn't an event`
+  expect refusal("appeal received", "decision sent by email")
+    == "3: the case already has a decision"
+  expect refusal("decision sent by post", "appeal received")
+    == `3: "appeal received" is given twice`
+}
+
+test "cases with the same name are both refused" {
+  entry = split("{plain_case}\n{plain_case}")[each(0, 1)]
+  expect entry.parse(usual_tribunal().methods) fails Mistake {
+    message: "another case has the same name",
+    ..,
+  }
+}
