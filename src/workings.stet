@@ -1,0 +1,84 @@
+// Sets out a count as dated rows, so that a reader can check it against a wall calendar.
+import ./closures { Closures }
+import ./counting { Count, Delivery, Stage }
+import ./days { Day }
+import ./periods { DayOne, Period }
+import ./tribunal { Tribunal }
+
+pub fn rows(tribunal: Tribunal, count: Count) -> List<Text> {
+  clock_rows(tribunal, "Decision", count.first.delivery, tribunal.time_to_appeal, count.first.end)
+    + deadline_rows(tribunal.closures, count.first)
+    + [row(count.timeline.received, "Appeal received {margin(count)}")]
+}
+
+fn row(day: Day, words: Str) -> Text { "{days.show(day)}  {words}" }
+
+// The rows from the sending of a notice to the end of the time that it gives.
+fn clock_rows(
+  tribunal: Tribunal,
+  title: Str,
+  delivery: Delivery,
+  period: Period,
+  end: Day,
+) -> List<Text> {
+  start = if tribunal.day_one is :same_day {
+    "starting with the day of delivery"
+  } else {
+    "after delivery"
+  }
+
+  [row(delivery.notice.sent, "{title} sent by {delivery.notice.method.name}")]
+    + delivery_rows(tribunal.closures, delivery)
+    + uncounted_rows(tribunal.closures, period, delivery.day, tribunal.day_one, end)
+    + [row(end, "End of {period.show()} {start}")]
+}
+
+fn delivery_rows(closures: Closures, delivery: Delivery) -> List<Text> {
+  var shown = List<Text>(), timing = "on the day that it was sent"
+  if delivery.notice.method.allowance is some(allowance) {
+    shown =
+      uncounted_rows(closures, allowance, delivery.notice.sent, :day_after, delivery.allowance_end)
+    timing = "after {allowance.show()}"
+  }
+
+  if delivery.day == delivery.allowance_end {
+    return shown + [row(delivery.day, "Counts as delivered {timing}")]
+  }
+
+  shown
+    + [row(delivery.allowance_end, "Would count as delivered {timing}")]
+    + closed_rows(closures, delivery.allowance_end, delivery.day)
+    + [row(delivery.day, "Counts as delivered on the next open day")]
+}
+
+fn deadline_rows(closures: Closures, stage: Stage) -> List<Text> {
+  if stage.deadline == stage.end { return [row(stage.deadline, "Deadline")] }
+  closed_rows(closures, stage.end, stage.deadline)
+    + [row(stage.deadline, "Deadline, moved to the next open day")]
+}
+
+// The days that a period of open days leaves out.
+fn uncounted_rows(
+  closures: Closures,
+  period: Period,
+  start: Day,
+  day_one: DayOne,
+  end: Day,
+) -> List<Text> {
+  if period.unit is :open_days { closed_rows(closures, start + day_one.offset, end) } else { [] }
+}
+
+fn closed_rows(closures: Closures, from: Day, until: Day) -> List<Text> {
+  var shown = List<Text>()
+  for day in from..until {
+    if not closures.is_open(day) { shown.push(row(day, "  Closed: {closures.reason(day)}")) }
+  }
+
+  shown
+}
+
+fn margin(count: Count) -> Text {
+  gap = (count.timeline.received - count.deadline).abs()
+  if gap == 0 { return "on the last day" }
+  "{gap.with_noun("day")} {if count.is_late() { "after" } else { "before" }} the deadline"
+}

@@ -1,0 +1,40 @@
+import ./cases
+import ./helpers { usual_tribunal }
+
+fn shown(events: Str, rules: Tribunal = usual_tribunal()) -> Text {
+  case = cases.split("case: A\n{events}")[0].parse(rules.methods)
+  rows(rules, counting.count(rules, case.timeline)).join("\n")
+}
+
+test "each closed day that's passed over is named" {
+  expect shown("decision sent by post: 2026-04-01\nappeal received: 2026-05-05") == """
+    Wed 2026-04-01  Decision sent by post
+    Fri 2026-04-03    Closed: Good Friday
+    Sat 2026-04-04    Closed: Saturday
+    Sun 2026-04-05    Closed: Sunday
+    Mon 2026-04-06    Closed: Easter Monday
+    Tue 2026-04-07  Counts as delivered after 2 open days
+    Thu 2026-05-07  End of 30 days after delivery
+    Thu 2026-05-07  Deadline
+    Tue 2026-05-05  Appeal received 2 days before the deadline
+    """
+}
+
+test "a delivery and a deadline that move say so" {
+  strict = Tribunal {
+    ..usual_tribunal(),
+    day_one: :same_day,
+    time_to_appeal: Period { amount: 7, unit: :days },
+  }
+
+  expect shown("decision sent by courier: 2026-03-05\nappeal received: 2026-03-16", strict) == """
+    Thu 2026-03-05  Decision sent by courier
+    Sun 2026-03-08  Would count as delivered after 3 days
+    Sun 2026-03-08    Closed: Sunday
+    Mon 2026-03-09  Counts as delivered on the next open day
+    Sun 2026-03-15  End of 7 days starting with the day of delivery
+    Sun 2026-03-15    Closed: Sunday
+    Mon 2026-03-16  Deadline, moved to the next open day
+    Mon 2026-03-16  Appeal received on the last day
+    """
+}
