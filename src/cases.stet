@@ -1,5 +1,5 @@
 // What the clerk has recorded about each appeal, and the file that holds it.
-import ./counting { Notice, Timeline }
+import ./counting { Change, Notice, Timeline }
 import ./days { Day }
 import ./lines { Line, Mistake }
 import ./tribunal { Method }
@@ -36,11 +36,14 @@ pub fn Entry.parse(self, methods: [Method]) -> Case {
   // They might be two versions of one appeal, and then neither could be called late by itself.
   if @is_name_shared { fail @heading.mistake("another case has the same name") }
 
-  var decision: Notice? = none, received: Day? = none
+  var decision: Notice? = none, changes = List<Change>(), received: Day? = none
   for line in @body {
     if line.key.strip_prefix("decision sent by ") is some(method) {
       if decision is not none { fail line.mistake("the case already has a decision") }
       decision = Notice { sent: line.date(line.value), method: find_method(line, method, methods) }
+    } else if line.key.strip_prefix("review outcome sent by ") is some(method) {
+      outcome = Notice { sent: line.date(line.value), method: find_method(line, method, methods) }
+      changes.push(:review(outcome))
     } else if line.key == "appeal received" {
       if received is not none { fail line.repeated() }
       received = line.date(line.value)
@@ -53,6 +56,7 @@ pub fn Entry.parse(self, methods: [Method]) -> Case {
     name: @heading.value,
     timeline: Timeline {
       decision: decision else fail @missing("decision sent by METHOD"),
+      changes,
       received: received else fail @missing("appeal received"),
     },
   }

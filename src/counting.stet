@@ -4,19 +4,26 @@ import ./tribunal { Method, Tribunal }
 
 pub data Notice { sent: Day, method: Method }
 
-// What happened in a case.
-pub data Timeline { decision: Notice, received: Day }
+// Something that may move the deadline after the decision.
+pub type Change =
+  | review(Notice)  // the notice of the review's outcome
+
+// What happened in a case. The changes are in the order in which they were made.
+pub data Timeline { decision: Notice, changes: List<Change> = [], received: Day }
 
 pub data Delivery { notice: Notice, allowance_end: Day, day: Day }
 
+pub type Cause = decision(Delivery) | review(Delivery)
+
 // The time that one event gives.
 pub data Stage {
-  delivery: Delivery,
+  cause: Cause,
   end: Day,       // the last day of that time, which may be closed
   deadline: Day,  // the deadline in force after the event
 }
 
-pub data Count { timeline: Timeline, first: Stage, deadline: Day }
+// It has a stage for the decision, and then one for each change.
+pub data Count { timeline: Timeline, stages: List<Stage>, deadline: Day }
 
 pub fn Count.is_late(self) -> Bool { @timeline.received > @deadline }
 
@@ -26,10 +33,46 @@ pub fn count(tribunal: Tribunal, timeline: Timeline) -> Count {
   // Nobody has to appeal by a day on which the tribunal is closed.
   claim if succeeds { tribunal.closures.is_open(result.deadline) }
 
-  delivery = deliver(tribunal, timeline.decision)
+  // Time that was once given is never taken away.
+  claim if succeeds {
+    every stage in result.stages { stage.end <= stage.deadline <= result.deadline }
+  }
+
+  first = start_clock(tribunal, timeline.decision)
+  var stages: List<Stage> = [first], deadline = first.deadline
+  for change in timeline.changes {
+    stage = apply(tribunal, change, deadline)
+    deadline = stage.deadline
+    stages.push(stage)
+  }
+
+  Count { timeline, stages, deadline }
+}
+
+fn start_clock(tribunal: Tribunal, decision: Notice) -> Stage {
+  claim if succeeds { result.follows_decision(tribunal, decision) }
+
+  delivery = deliver(tribunal, decision)
   end = tribunal.time_to_appeal.end(delivery.day, tribunal.day_one, tribunal.closures)
-  deadline = tribunal.closures.first_open(end)
-  Count { timeline, first: Stage { delivery, end, deadline }, deadline }
+  Stage { cause: :decision(delivery), end, deadline: tribunal.closures.first_open(end) }
+}
+
+fn apply(tribunal: Tribunal, change: Change, in_force: Day) -> Stage {
+  claim if succeeds { result.follows_change(tribunal, change, in_force) }
+  claim if succeeds { result.deadline >= in_force }
+
+  closures = tribunal.closures
+  (cause, end) = match change {
+    :review(outcome) => {
+      delivery = deliver(tribunal, outcome)
+      (
+        Cause.review(delivery),
+        tribunal.time_after_review.end(delivery.day, tribunal.day_one, closures),
+      )
+    }
+  }
+
+  Stage { cause, end, deadline: closures.first_open(max(end, in_force)) }
 }
 
 fn deliver(tribunal: Tribunal, notice: Notice) -> Delivery {
@@ -53,12 +96,31 @@ fn deliver(tribunal: Tribunal, notice: Notice) -> Delivery {
 // The counting rules, as the claims state them.
 
 pub spec fn Count.follows(self, tribunal: Tribunal) -> Bool {
-  @first.delivery.follows(tribunal, @timeline.decision)
-    and tribunal.time_to_appeal.ends_on(
-      @first.end, @first.delivery.day, tribunal.day_one, tribunal.closures,
-    )
-    and tribunal.closures.is_first_open(@first.deadline, @first.end)
-    and @deadline == @first.deadline
+  changes = @timeline.changes
+  @stages.size == changes.size + 1
+    and @stages[0].follows_decision(tribunal, @timeline.decision)
+    and @deadline == @stages[changes.size].deadline
+    and every at in 0..changes.size {
+      @stages[at + 1].follows_change(tribunal, changes[at], @stages[at].deadline)
+    }
+}
+
+spec fn Stage.follows_decision(self, tribunal: Tribunal, decision: Notice) -> Bool {
+  @cause is :decision(delivery)
+    and delivery.follows(tribunal, decision)
+    and tribunal.time_to_appeal.ends_on(@end, delivery.day, tribunal.day_one, tribunal.closures)
+    and tribunal.closures.is_first_open(@deadline, @end)
+}
+
+spec fn Stage.follows_change(self, tribunal: Tribunal, change: Change, in_force: Day) -> Bool {
+  closures = tribunal.closures
+  is_counted = match change {
+    :review(outcome) => @cause is :review(delivery)
+      and delivery.follows(tribunal, outcome)
+      and tribunal.time_after_review.ends_on(@end, delivery.day, tribunal.day_one, closures)
+  }
+
+  is_counted and closures.is_first_open(@deadline, max(@end, in_force))
 }
 
 spec fn Delivery.follows(self, tribunal: Tribunal, notice: Notice) -> Bool {

@@ -24,7 +24,7 @@ test "a delivery on a closed day moves only if its method says so" {
 test "a deadline on Good Friday moves past Easter, and its last day is in time" {
   decision = notice("post", "2026-03-02")
   last_day = count(usual_tribunal(), Timeline { decision, received: on("2026-04-07") })
-  expect last_day.first.end == on("2026-04-03") and last_day.deadline == on("2026-04-07")
+  expect last_day.stages[0].end == on("2026-04-03") and last_day.deadline == on("2026-04-07")
   expect not last_day.is_late()
   expect count(usual_tribunal(), Timeline { decision, received: on("2026-04-08") }).is_late()
 }
@@ -33,5 +33,33 @@ test "counting the day of delivery shortens the time, but not the allowance" {
   strict = Tribunal { ..usual_tribunal(), day_one: :same_day }
   counted =
     count(strict, Timeline { decision: notice("post", "2026-03-02"), received: on("2026-04-07") })
-  expect counted.first.delivery.day == on("2026-03-04") and counted.deadline == on("2026-04-02")
+  expect counted.stages[0].cause is :decision(delivery) and delivery.day == on("2026-03-04")
+  expect counted.deadline == on("2026-04-02")
+}
+
+// Without changes, the deadline is Tuesday 2026-04-07.
+fn deadline_after(changes: List<Change>) -> Day {
+  timeline = Timeline {
+    decision: notice("post", "2026-03-02"),
+    changes,
+    received: on("2026-04-08"),
+  }
+
+  count(usual_tribunal(), timeline).deadline
+}
+
+test "a review restarts the clock from its own delivery, even after time ran out" {
+  expect deadline_after([:review(notice("email", "2026-03-20"))]) == on("2026-04-20")
+  expect deadline_after([:review(notice("post", "2026-05-01"))]) == on("2026-06-05")
+}
+
+test "the later of two reviews sets the deadline, in whichever order they're listed" {
+  first: Change = :review(notice("email", "2026-03-20"))
+  second: Change = :review(notice("email", "2026-05-20"))
+  expect deadline_after([first, second]) == on("2026-06-22")
+  expect deadline_after([second, first]) == on("2026-06-22")
+}
+
+test "a quick review takes no time away" {
+  expect deadline_after([:review(notice("email", "2026-03-02"))]) == on("2026-04-07")
 }

@@ -6,9 +6,28 @@ import ./periods { DayOne, Period }
 import ./tribunal { Tribunal }
 
 pub fn rows(tribunal: Tribunal, count: Count) -> List<Text> {
-  clock_rows(tribunal, "Decision", count.first.delivery, tribunal.time_to_appeal, count.first.end)
-    + deadline_rows(tribunal.closures, count.first)
-    + [row(count.timeline.received, "Appeal received {margin(count)}")]
+  var shown = List<Text>(), in_force: Day? = none
+  for stage in count.stages {
+    shown += cause_rows(tribunal, stage)
+    shown += deadline_rows(tribunal.closures, stage, in_force)
+    in_force = stage.deadline
+  }
+
+  shown + [row(count.timeline.received, "Appeal received {margin(count)}")]
+}
+
+fn cause_rows(tribunal: Tribunal, stage: Stage) -> List<Text> {
+  match stage.cause {
+    :decision(delivery) =>
+      clock_rows(tribunal, "Decision", delivery, tribunal.time_to_appeal, stage.end)
+    :review(delivery) => clock_rows(
+      tribunal,
+      "Clock restarts: review outcome",
+      delivery,
+      tribunal.time_after_review,
+      stage.end,
+    )
+  }
 }
 
 fn row(day: Day, words: Str) -> Text { "{days.show(day)}  {words}" }
@@ -51,7 +70,11 @@ fn delivery_rows(closures: Closures, delivery: Delivery) -> List<Text> {
     + [row(delivery.day, "Counts as delivered on the next open day")]
 }
 
-fn deadline_rows(closures: Closures, stage: Stage) -> List<Text> {
+fn deadline_rows(closures: Closures, stage: Stage, in_force: Day?) -> List<Text> {
+  if in_force is some(standing) and stage.end < standing {
+    return [row(stage.deadline, "Deadline unchanged, as it was already later")]
+  }
+
   if stage.deadline == stage.end { return [row(stage.deadline, "Deadline")] }
   closed_rows(closures, stage.end, stage.deadline)
     + [row(stage.deadline, "Deadline, moved to the next open day")]

@@ -38,3 +38,24 @@ test "a delivery and a deadline that move say so" {
     Mon 2026-03-16  Appeal received on the last day
     """
 }
+
+test "a review is counted below the decision" {
+  events = """
+    decision sent by email: 2026-03-02
+    review outcome sent by post: 2026-03-16
+    appeal received: 2026-04-21
+    """
+  expect shown(events) == """
+    Mon 2026-03-02  Decision sent by email
+    Mon 2026-03-02  Counts as delivered on the day that it was sent
+    Wed 2026-04-01  End of 30 days after delivery
+    Wed 2026-04-01  Deadline
+    Mon 2026-03-16  Clock restarts: review outcome sent by post
+    Wed 2026-03-18  Counts as delivered after 2 open days
+    Sat 2026-04-18  End of 1 month after delivery
+    Sat 2026-04-18    Closed: Saturday
+    Sun 2026-04-19    Closed: Sunday
+    Mon 2026-04-20  Deadline, moved to the next open day
+    Tue 2026-04-21  Appeal received 1 day after the deadline
+    """
+}
