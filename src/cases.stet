@@ -2,6 +2,7 @@
 import ./counting { Change, Notice, Timeline }
 import ./days { Day }
 import ./lines { Line, Mistake }
+import ./periods
 import ./tribunal { Method }
 
 // One case's lines. They're read separately, so that a mistake doesn't hold up the other cases.
@@ -44,6 +45,10 @@ pub fn Entry.parse(self, methods: [Method]) -> Case {
     } else if line.key.strip_prefix("review outcome sent by ") is some(method) {
       outcome = Notice { sent: line.date(line.value), method: find_method(line, method, methods) }
       changes.push(:review(outcome))
+    } else if line.key == "extension until" {
+      changes.push(:extension_until(line.date(line.value)))
+    } else if line.key == "extension by" {
+      changes.push(:extension_by(periods.parse(line, line.value)))
     } else if line.key == "appeal received" {
       if received is not none { fail line.repeated() }
       received = line.date(line.value)

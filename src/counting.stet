@@ -1,5 +1,6 @@
 // Works out an appeal's deadline from its dates, and keeps each stage so that it can be shown.
 import ./days { Day }
+import ./periods { Period }
 import ./tribunal { Method, Tribunal }
 
 pub data Notice { sent: Day, method: Method }
@@ -7,13 +8,15 @@ pub data Notice { sent: Day, method: Method }
 // Something that may move the deadline after the decision.
 pub type Change =
   | review(Notice)  // the notice of the review's outcome
+  | extension_until(Day)
+  | extension_by(Period)  // counted from the deadline in force
 
 // What happened in a case. The changes are in the order in which they were made.
 pub data Timeline { decision: Notice, changes: List<Change> = [], received: Day }
 
 pub data Delivery { notice: Notice, allowance_end: Day, day: Day }
 
-pub type Cause = decision(Delivery) | review(Delivery)
+pub type Cause = decision(Delivery) | review(Delivery) | extension_until | extension_by(Period)
 
 // The time that one event gives.
 pub data Stage {
@@ -36,6 +39,15 @@ pub fn count(tribunal: Tribunal, timeline: Timeline) -> Count {
   // Time that was once given is never taken away.
   claim if succeeds {
     every stage in result.stages { stage.end <= stage.deadline <= result.deadline }
+  }
+
+  // An appeal that arrives by a date that was granted is never late, whatever else happened.
+  claim if succeeds {
+    every change in timeline.changes {
+      if change is :extension_until(granted) and timeline.received <= granted {
+        not result.is_late()
+      }
+    }
   }
 
   first = start_clock(tribunal, timeline.decision)
@@ -70,6 +82,9 @@ fn apply(tribunal: Tribunal, change: Change, in_force: Day) -> Stage {
         tribunal.time_after_review.end(delivery.day, tribunal.day_one, closures),
       )
     }
+    :extension_until(day) => (Cause.extension_until, day)
+    :extension_by(period) =>
+      (Cause.extension_by(period), period.end(in_force, :day_after, closures))
   }
 
   Stage { cause, end, deadline: closures.first_open(max(end, in_force)) }
@@ -118,6 +133,10 @@ spec fn Stage.follows_change(self, tribunal: Tribunal, change: Change, in_force:
     :review(outcome) => @cause is :review(delivery)
       and delivery.follows(tribunal, outcome)
       and tribunal.time_after_review.ends_on(@end, delivery.day, tribunal.day_one, closures)
+    :extension_until(day) => @cause is :extension_until and @end == day
+    :extension_by(period) => @cause is :extension_by(shown)
+      and shown == period
+      and period.ends_on(@end, in_force, :day_after, closures)
   }
 
   is_counted and closures.is_first_open(@deadline, max(@end, in_force))

@@ -1,4 +1,5 @@
 import ./helpers { on, usual_tribunal }
+import ./periods { Unit }
 
 fn notice(method: Str, sent: Str) -> Notice {
   Notice {
@@ -62,4 +63,52 @@ test "the later of two reviews sets the deadline, in whichever order they're lis
 
 test "a quick review takes no time away" {
   expect deadline_after([:review(notice("email", "2026-03-02"))]) == on("2026-04-07")
+}
+
+const two_weeks: Change = :extension_by(Period { amount: 14, unit: :days })
+
+test "an extension until a closed day runs to the next open one" {
+  expect deadline_after([:extension_until(on("2026-05-01"))]) == on("2026-05-01")
+  expect deadline_after([:extension_until(on("2026-05-02"))]) == on("2026-05-04")
+}
+
+test "an extension until an earlier day changes nothing" {
+  expect deadline_after([:extension_until(on(each("2025-05-01", "2026-04-02", "2026-04-07")))])
+    == on("2026-04-07")
+}
+
+test "an extension by a period runs from the deadline in force" {
+  review: Change = :review(notice("email", "2026-03-27"))
+  expect deadline_after([two_weeks]) == on("2026-04-21")
+  expect deadline_after([two_weeks, two_weeks]) == on("2026-05-05")
+  expect deadline_after([review, two_weeks]) == on("2026-05-11")
+  expect deadline_after([two_weeks, review]) == on("2026-04-27")
+}
+
+test "a review doesn't cut a long extension short" {
+  expect deadline_after([
+    :extension_until(on("2026-09-01")),
+    :review(notice("email", "2026-03-27")),
+  ]) == on("2026-09-01")
+}
+
+type Few = Int where 1 <= it <= 40
+type Happening = review(Few) | until(Few) | by(Few, Unit)
+
+fn as_change(happening: Happening) -> Change {
+  match happening {
+    :review(days_on) =>
+      :review(Notice { ..notice("post", "2026-03-02"), sent: on("2026-03-02") + days_on })
+    :until(days_on) => :extension_until(on("2026-03-25") + days_on)
+    :by(amount, unit) => :extension_by(Period { amount, unit })
+  }
+}
+
+test "one more change, at any point, never makes the final deadline earlier" (
+  earlier: List<Happening>,
+  extra: Happening,
+  later: List<Happening>,
+) {
+  expect deadline_after((earlier + [extra] + later).map(happening => as_change(happening)))
+    >= deadline_after((earlier + later).map(happening => as_change(happening)))
 }

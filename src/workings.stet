@@ -8,7 +8,7 @@ import ./tribunal { Tribunal }
 pub fn rows(tribunal: Tribunal, count: Count) -> List<Text> {
   var shown = List<Text>(), in_force: Day? = none
   for stage in count.stages {
-    shown += cause_rows(tribunal, stage)
+    shown += cause_rows(tribunal, stage, in_force)
     shown += deadline_rows(tribunal.closures, stage, in_force)
     in_force = stage.deadline
   }
@@ -16,17 +16,21 @@ pub fn rows(tribunal: Tribunal, count: Count) -> List<Text> {
   shown + [row(count.timeline.received, "Appeal received {margin(count)}")]
 }
 
-fn cause_rows(tribunal: Tribunal, stage: Stage) -> List<Text> {
+fn cause_rows(tribunal: Tribunal, stage: Stage, in_force: Day?) -> List<Text> {
   match stage.cause {
-    :decision(delivery) =>
+    :decision(delivery) => {
       clock_rows(tribunal, "Decision", delivery, tribunal.time_to_appeal, stage.end)
-    :review(delivery) => clock_rows(
-      tribunal,
-      "Clock restarts: review outcome",
-      delivery,
-      tribunal.time_after_review,
-      stage.end,
-    )
+    }
+    :review(delivery) => {
+      title = "Clock restarts: review outcome"
+      clock_rows(tribunal, title, delivery, tribunal.time_after_review, stage.end)
+    }
+    :extension_until => [row(stage.end, "Extension granted until this day")]
+    :extension_by(period) => {
+      start = in_force else panic("the decision's stage comes first")
+      uncounted_rows(tribunal.closures, period, start, :day_after, stage.end)
+        + [row(stage.end, "End of an extension by {period.show()}")]
+    }
   }
 }
 

@@ -59,3 +59,27 @@ test "a review is counted below the decision" {
     Tue 2026-04-21  Appeal received 1 day after the deadline
     """
 }
+
+test "extensions are shown, even one that gives no time" {
+  events = """
+    decision sent by email: 2026-03-02
+    extension until: 2026-03-31
+    extension by: 2 open days
+    appeal received: 2026-04-07
+    """
+  expect shown(events) == """
+    Mon 2026-03-02  Decision sent by email
+    Mon 2026-03-02  Counts as delivered on the day that it was sent
+    Wed 2026-04-01  End of 30 days after delivery
+    Wed 2026-04-01  Deadline
+    Tue 2026-03-31  Extension granted until this day
+    Wed 2026-04-01  Deadline unchanged, as it was already later
+    Fri 2026-04-03    Closed: Good Friday
+    Sat 2026-04-04    Closed: Saturday
+    Sun 2026-04-05    Closed: Sunday
+    Mon 2026-04-06    Closed: Easter Monday
+    Tue 2026-04-07  End of an extension by 2 open days
+    Tue 2026-04-07  Deadline
+    Tue 2026-04-07  Appeal received on the last day
+    """
+}
