@@ -1,0 +1,50 @@
+import ./helpers { on }
+import ./lines { Mistake }
+
+fn recorded(value: Str) -> RecordedDate { parse(Line { number: 4, key: "appeal received", value }) }
+
+test "a date that nobody disputes has one version" {
+  expect recorded("2026-03-02") == RecordedDate {
+    event: "appeal received",
+    line: 4,
+    versions: [Version { day: on("2026-03-02") }],
+  }
+}
+
+test "each version may name its source" {
+  expect recorded("2026-03-05(log or diary) OR 2026-03-02 or\t2026-03-09 ( café's till )").versions
+    == [
+      Version { day: on("2026-03-05"), sources: ["log or diary"] },
+      Version { day: on("2026-03-02") },
+      Version { day: on("2026-03-09"), sources: ["café's till"] },
+    ]
+}
+
+test "sources that agree are one version" {
+  date = recorded("2026-03-02 (log) or 2026-03-02 (postmark)")
+  expect date.versions == [Version { day: on("2026-03-02"), sources: ["log", "postmark"] }]
+  expect not date.is_disputed()
+}
+
+test "no version is skipped because it can't be read" {
+  value = each(
+    "",
+    "2026-03-02 or",
+    "2026-03-02 or 2026-02-30",
+    "2026-03-02 2026-03-05",
+    "2026-03-02, 2026-03-05",
+    "2026-03-02 (log) and 2026-03-05",
+    "2026-03-02 (log or 2026-03-05",
+    "2026-03-02 (log or 2026-03-05 (postmark)",
+  )
+  expect recorded(value) fails Mistake { line: 4, .. }
+}
+
+test "each version of one date meets each version of the others" {
+  dates = [
+    recorded("1970-01-02 or 1970-01-03"),
+    recorded("1970-01-06"),
+    recorded("1970-01-09 or 1970-01-08"),
+  ]
+  expect combinations(dates) == [[1, 5, 8], [1, 5, 7], [2, 5, 8], [2, 5, 7]]
+}
