@@ -23,9 +23,9 @@ test "a file holds several cases" {
   found =
     read_cases("{plain_case}\n\n{plain_case.replace("TC/1", "TC/2").replace("post", "Email")}")
   expect found.map(case => case.name) == ["TC/1", "TC/2"]
-  expect found.map(case => case.timeline.decision.method.name) == ["post", "email"]
-  expect found[0].timeline.decision.sent == on("2026-03-02")
-  expect found[0].timeline.received == on("2026-04-07")
+  expect found.map(case => case.events.decision.method.name) == ["post", "email"]
+  expect found[0].dates[found[0].events.decision.sent].versions[0].day == on("2026-03-02")
+  expect found[0].dates[found[0].events.received].versions[0].day == on("2026-04-07")
 }
 
 test "a file has to begin with a case" {

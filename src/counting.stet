@@ -3,18 +3,19 @@ import ./days { Day }
 import ./periods { Period }
 import ./tribunal { Method, Tribunal }
 
-pub data Notice { sent: Day, method: Method }
+pub data Notice<When> { sent: When, method: Method }
 
 // Something that may move the deadline after the decision.
-pub type Change =
-  | review(Notice)  // the notice of the review's outcome
-  | extension_until(Day)
+pub type Change<When> =
+  | review(Notice<When>)  // the notice of the review's outcome
+  | extension_until(When)
   | extension_by(Period)  // counted from the deadline in force
 
-// What happened in a case. The changes are in the order in which they were made.
-pub data Timeline { decision: Notice, changes: List<Change> = [], received: Day }
+// What happened in a case. The changes are in the order in which they were made. `When` is a
+// Day once a version of each date has been chosen.
+pub data Timeline<When> { decision: Notice<When>, changes: List<Change<When>> = [], received: When }
 
-pub data Delivery { notice: Notice, allowance_end: Day, day: Day }
+pub data Delivery { notice: Notice<Day>, allowance_end: Day, day: Day }
 
 pub type Cause = decision(Delivery) | review(Delivery) | extension_until | extension_by(Period)
 
@@ -26,11 +27,11 @@ pub data Stage {
 }
 
 // It has a stage for the decision, and then one for each change.
-pub data Count { timeline: Timeline, stages: List<Stage>, deadline: Day }
+pub data Count { timeline: Timeline<Day>, stages: List<Stage>, deadline: Day }
 
 pub fn Count.is_late(self) -> Bool { @timeline.received > @deadline }
 
-pub fn count(tribunal: Tribunal, timeline: Timeline) -> Count {
+pub fn count(tribunal: Tribunal, timeline: Timeline<Day>) -> Count {
   claim if succeeds { result.timeline == timeline and result.follows(tribunal) }
 
   // Nobody has to appeal by a day on which the tribunal is closed.
@@ -61,7 +62,7 @@ pub fn count(tribunal: Tribunal, timeline: Timeline) -> Count {
   Count { timeline, stages, deadline }
 }
 
-fn start_clock(tribunal: Tribunal, decision: Notice) -> Stage {
+fn start_clock(tribunal: Tribunal, decision: Notice<Day>) -> Stage {
   claim if succeeds { result.follows_decision(tribunal, decision) }
 
   delivery = deliver(tribunal, decision)
@@ -69,7 +70,7 @@ fn start_clock(tribunal: Tribunal, decision: Notice) -> Stage {
   Stage { cause: :decision(delivery), end, deadline: tribunal.closures.first_open(end) }
 }
 
-fn apply(tribunal: Tribunal, change: Change, in_force: Day) -> Stage {
+fn apply(tribunal: Tribunal, change: Change<Day>, in_force: Day) -> Stage {
   claim if succeeds { result.follows_change(tribunal, change, in_force) }
   claim if succeeds { result.deadline >= in_force }
 
@@ -90,7 +91,7 @@ fn apply(tribunal: Tribunal, change: Change, in_force: Day) -> Stage {
   Stage { cause, end, deadline: closures.first_open(max(end, in_force)) }
 }
 
-fn deliver(tribunal: Tribunal, notice: Notice) -> Delivery {
+fn deliver(tribunal: Tribunal, notice: Notice<Day>) -> Delivery {
   claim if succeeds { result.follows(tribunal, notice) }
 
   closures = tribunal.closures
@@ -120,14 +121,14 @@ pub spec fn Count.follows(self, tribunal: Tribunal) -> Bool {
     }
 }
 
-spec fn Stage.follows_decision(self, tribunal: Tribunal, decision: Notice) -> Bool {
+spec fn Stage.follows_decision(self, tribunal: Tribunal, decision: Notice<Day>) -> Bool {
   @cause is :decision(delivery)
     and delivery.follows(tribunal, decision)
     and tribunal.time_to_appeal.ends_on(@end, delivery.day, tribunal.day_one, tribunal.closures)
     and tribunal.closures.is_first_open(@deadline, @end)
 }
 
-spec fn Stage.follows_change(self, tribunal: Tribunal, change: Change, in_force: Day) -> Bool {
+spec fn Stage.follows_change(self, tribunal: Tribunal, change: Change<Day>, in_force: Day) -> Bool {
   closures = tribunal.closures
   is_counted = match change {
     :review(outcome) => @cause is :review(delivery)
@@ -142,7 +143,7 @@ spec fn Stage.follows_change(self, tribunal: Tribunal, change: Change, in_force:
   is_counted and closures.is_first_open(@deadline, max(@end, in_force))
 }
 
-spec fn Delivery.follows(self, tribunal: Tribunal, notice: Notice) -> Bool {
+spec fn Delivery.follows(self, tribunal: Tribunal, notice: Notice<Day>) -> Bool {
   is_allowed_for = match notice.method.allowance {
     some(allowance) => allowance.ends_on(@allowance_end, notice.sent, :day_after, tribunal.closures)
     none => @allowance_end == notice.sent

@@ -1,7 +1,7 @@
 import ./helpers { on, usual_tribunal }
 import ./periods { Unit }
 
-fn notice(method: Str, sent: Str) -> Notice {
+fn notice(method: Str, sent: Str) -> Notice<Day> {
   Notice {
     sent: on(sent),
     method: usual_tribunal().methods.first_where(known => known.name == method)
@@ -39,7 +39,7 @@ test "counting the day of delivery shortens the time, but not the allowance" {
 }
 
 // Without changes, the deadline is Tuesday 2026-04-07.
-fn deadline_after(changes: List<Change>) -> Day {
+fn deadline_after(changes: List<Change<Day>>) -> Day {
   timeline = Timeline {
     decision: notice("post", "2026-03-02"),
     changes,
@@ -55,8 +55,8 @@ test "a review restarts the clock from its own delivery, even after time ran out
 }
 
 test "the later of two reviews sets the deadline, in whichever order they're listed" {
-  first: Change = :review(notice("email", "2026-03-20"))
-  second: Change = :review(notice("email", "2026-05-20"))
+  first: Change<Day> = :review(notice("email", "2026-03-20"))
+  second: Change<Day> = :review(notice("email", "2026-05-20"))
   expect deadline_after([first, second]) == on("2026-06-22")
   expect deadline_after([second, first]) == on("2026-06-22")
 }
@@ -65,7 +65,7 @@ test "a quick review takes no time away" {
   expect deadline_after([:review(notice("email", "2026-03-02"))]) == on("2026-04-07")
 }
 
-const two_weeks: Change = :extension_by(Period { amount: 14, unit: :days })
+const two_weeks: Change<Day> = :extension_by(Period { amount: 14, unit: :days })
 
 test "an extension until a closed day runs to the next open one" {
   expect deadline_after([:extension_until(on("2026-05-01"))]) == on("2026-05-01")
@@ -78,7 +78,7 @@ test "an extension until an earlier day changes nothing" {
 }
 
 test "an extension by a period runs from the deadline in force" {
-  review: Change = :review(notice("email", "2026-03-27"))
+  review: Change<Day> = :review(notice("email", "2026-03-27"))
   expect deadline_after([two_weeks]) == on("2026-04-21")
   expect deadline_after([two_weeks, two_weeks]) == on("2026-05-05")
   expect deadline_after([review, two_weeks]) == on("2026-05-11")
@@ -95,7 +95,7 @@ test "a review doesn't cut a long extension short" {
 type Few = Int where 1 <= it <= 40
 type Happening = review(Few) | until(Few) | by(Few, Unit)
 
-fn as_change(happening: Happening) -> Change {
+fn as_change(happening: Happening) -> Change<Day> {
   match happening {
     :review(days_on) =>
       :review(Notice { ..notice("post", "2026-03-02"), sent: on("2026-03-02") + days_on })

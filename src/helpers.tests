@@ -1,5 +1,6 @@
 // What several files of tests share.
 import time
+import ./cases { Case }
 import ./closures { Closure, Closures }
 import ./days { Day }
 import ./tribunal { Tribunal }
@@ -32,3 +33,8 @@ pub const usual_rules = """
   """
 
 pub fn usual_tribunal() -> Tribunal { tribunal.parse(usual_rules, usual_closures().listed) }
+
+// The first event is on line 2.
+pub fn case_of(events: Str) -> Case {
+  cases.split("case: A\n{events}")[0].parse(usual_tribunal().methods)
+}

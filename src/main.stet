@@ -7,11 +7,11 @@ import io
 import system
 import ./cases { Entry }
 import ./closures
-import ./counting
 import ./days { PastCalendar }
 import ./lines { Mistake }
 import ./report
 import ./tribunal { Tribunal }
+import ./verdicts
 
 // Decides whether tax appeals arrived in time.
 data Options {
@@ -37,11 +37,11 @@ fn load<T: Owned>(file: cli.File, parse: fn(Str) -> T fails Mistake) -> T {
 
 fn decide(rules: Tribunal, entry: Entry) -> Text {
   case = entry.parse(rules.methods)
-  count = counting.count(rules, case.timeline) catch PastCalendar(_) {
+  finding = verdicts.decide(rules, case) catch PastCalendar(_) {
     fail entry.heading.mistake("the counting runs past the year 9999")
   }
 
-  report.write(rules, case, count)
+  report.write(rules, case, finding)
 }
 
 fn run(options: Options) -> u8 {

@@ -1,15 +1,69 @@
 // Words a case's verdict, with the counting below it.
 import printf
 import ./cases { Case }
-import ./counting { Count }
+import ./days { Day }
 import ./tribunal { Tribunal }
+import ./verdicts { Finding, Verdict }
+import ./versions { RecordedDate, Version }
 import ./workings
 
-pub fn write(tribunal: Tribunal, case: Case, count: Count) -> Text {
+table headline(verdict: Verdict) -> Str {
+  :in_time => "IN TIME"
+  :late    => "LATE"
+  :depends => "DEPENDS ON A DISPUTED DATE"
+}
+
+pub fn write(tribunal: Tribunal, case: Case, finding: Finding) -> Text {
   var report = ""
-  add_line(edit report, 0, "Case {case.name}: {if count.is_late() { "LATE" } else { "IN TIME" }}")
-  for row in workings.rows(tribunal, count) { add_line(edit report, 1, row) }
+  add_line(edit report, 0, "Case {case.name}: {headline(finding.verdict)}")
+  if finding.trials is [only] {
+    for row in workings.rows(tribunal, only.count) { add_line(edit report, 1, row) }
+    return report
+  }
+
+  add_line(edit report, 1, summary(finding))
+  for at, trial in finding.trials {
+    outcome = if trial.count.is_late() { "late" } else { "in time" }
+    report.add("\n")
+    add_line(edit report, 1, "Version {at + 1} of {finding.trials.size}: {outcome}")
+    for line in assumptions(case.dates, trial.dates) + workings.rows(tribunal, trial.count) {
+      add_line(edit report, 2, line)
+    }
+  }
+
   report
+}
+
+fn summary(finding: Finding) -> Text {
+  total = finding.trials.size
+  match finding.verdict {
+    :in_time => "It's in time under each of the {total} versions of the dates."
+    :late => "It's late under each of the {total} versions of the dates."
+    :depends => {
+      in_time = finding.trials.count(trial => not trial.count.is_late())
+      "It's in time under {in_time} of the {total} versions of the dates, so it can't be called late."
+    }
+  }
+}
+
+// Says which version of each disputed date was chosen.
+fn assumptions(dates: [RecordedDate], chosen: [Day]) -> List<Text> {
+  var shown = List<Text>()
+  for id, date in dates {
+    if not date.is_disputed() { continue }
+    version = date.versions.first_where(version => version.day == chosen[id])
+      else panic("only recorded versions are tried")
+    shown.push("Taking {name(date)} as {describe(version)}")
+  }
+
+  shown
+}
+
+fn name(date: RecordedDate) -> Text { "\"{date.event}\" (line {date.line})" }
+
+fn describe(version: Version) -> Text {
+  sources = if version.sources.is_empty() { "" } else { " ({version.sources.join("; ")})" }
+  "{days.show(version.day)}{sources}"
 }
 
 // Names come from the input, and a control character in one could overwrite a verdict on screen.

@@ -1,9 +1,8 @@
-import ./cases
-import ./helpers { usual_tribunal }
+import ./helpers { case_of, usual_tribunal }
+import ./verdicts
 
 fn shown(events: Str, rules: Tribunal = usual_tribunal()) -> Text {
-  case = cases.split("case: A\n{events}")[0].parse(rules.methods)
-  rows(rules, counting.count(rules, case.timeline)).join("\n")
+  rows(rules, verdicts.decide(rules, case_of(events)).trials[0].count).join("\n")
 }
 
 test "each closed day that's passed over is named" {
