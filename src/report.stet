@@ -1,6 +1,6 @@
 // Words a case's verdict, with the counting below it.
 import printf
-import ./cases { Case }
+import ./cases { Case, DateId }
 import ./days { Day }
 import ./tribunal { Tribunal }
 import ./verdicts { Finding, Verdict }
@@ -13,6 +13,12 @@ table headline(verdict: Verdict) -> Str {
   :depends => "DEPENDS ON A DISPUTED DATE"
 }
 
+table outcome(verdict: Verdict) -> Str {
+  :in_time => "in time"
+  :late    => "late"
+  :depends => "it depends on the other dates"
+}
+
 pub fn write(tribunal: Tribunal, case: Case, finding: Finding) -> Text {
   var report = ""
   add_line(edit report, 0, "Case {case.name}: {headline(finding.verdict)}")
@@ -22,10 +28,14 @@ pub fn write(tribunal: Tribunal, case: Case, finding: Finding) -> Text {
   }
 
   add_line(edit report, 1, summary(finding))
+  for id, date in case.dates {
+    if date.is_disputed() { add_dispute(edit report, finding, id, date) }
+  }
+
   for at, trial in finding.trials {
-    outcome = if trial.count.is_late() { "late" } else { "in time" }
+    answer = if trial.count.is_late() { "late" } else { "in time" }
     report.add("\n")
-    add_line(edit report, 1, "Version {at + 1} of {finding.trials.size}: {outcome}")
+    add_line(edit report, 1, "Version {at + 1} of {finding.trials.size}: {answer}")
     for line in assumptions(case.dates, trial.dates) + workings.rows(tribunal, trial.count) {
       add_line(edit report, 2, line)
     }
@@ -43,6 +53,21 @@ fn summary(finding: Finding) -> Text {
       in_time = finding.trials.count(trial => not trial.count.is_late())
       "It's in time under {in_time} of the {total} versions of the dates, so it can't be called late."
     }
+  }
+}
+
+fn add_dispute(edit report: Text, finding: Finding, id: DateId, date: RecordedDate) {
+  if not finding.turns_on(id) {
+    return add_line(edit report, 1, "The dispute over {name(date)} doesn't change the answer.")
+  }
+
+  add_line(edit report, 1, "The dispute over {name(date)} changes the answer:")
+  for version in date.versions {
+    add_line(
+      edit report,
+      2,
+      "If {describe(version)}: {outcome(finding.verdict_if(id, version.day))}",
+    )
   }
 }
 

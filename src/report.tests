@@ -11,6 +11,9 @@ test "each version is counted in full" {
   expect report_on("{disputed_decision}appeal received: 2026-04-02") == """
     Case A: DEPENDS ON A DISPUTED DATE
       It's in time under 1 of the 2 versions of the dates, so it can't be called late.
+      The dispute over "decision sent by email" (line 2) changes the answer:
+        If Mon 2026-03-02 (log): late
+        If Tue 2026-03-03: in time
 
       Version 1 of 2: late
         Taking "decision sent by email" (line 2) as Mon 2026-03-02 (log)
@@ -36,4 +39,22 @@ test "versions that agree give a plain verdict" {
     .starts_with("Case A: IN TIME\n  It's in time under each of the 2 versions of the dates.\n")
   expect report_on("{disputed_decision}appeal received: 2026-04-03")
     .starts_with("Case A: LATE\n  It's late under each of the 2 versions of the dates.\n")
+}
+
+test "each dispute is said to matter, or not to" {
+  events = """
+    extension until: 2026-03-10 or 2026-03-11
+    appeal received: 2026-04-02 (courier) or 2026-04-03 (stamp) or 2026-04-02 (porter)
+    """
+  expect report_on(disputed_decision + events).cut_text("\n\n").0 == """
+    Case A: DEPENDS ON A DISPUTED DATE
+      It's in time under 2 of the 8 versions of the dates, so it can't be called late.
+      The dispute over "decision sent by email" (line 2) changes the answer:
+        If Mon 2026-03-02 (log): late
+        If Tue 2026-03-03: it depends on the other dates
+      The dispute over "extension until" (line 3) doesn't change the answer.
+      The dispute over "appeal received" (line 4) changes the answer:
+        If Thu 2026-04-02 (courier; porter): it depends on the other dates
+        If Fri 2026-04-03 (stamp): late
+    """
 }

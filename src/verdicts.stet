@@ -1,5 +1,5 @@
 // Counts a case under every version of its dates, and gives the verdict.
-import ./cases { Case }
+import ./cases { Case, DateId }
 import ./counting { Count }
 import ./days { Day }
 import ./tribunal { Tribunal }
@@ -52,4 +52,55 @@ pub fn decide(tribunal: Tribunal, case: Case) -> Finding {
 
 fn Verdict.of(late: Int, total: Int) -> Verdict {
   if late == 0 { :in_time } else if late == total { :late } else { :depends }
+}
+
+// Says whether changing this date, and no other, can turn a late appeal into one that's in time.
+pub fn Finding.turns_on(self, id: DateId) -> Bool {
+  require every trial in @trials { id < trial.dates.size }
+  claim result == any late in @trials {
+    late.count.is_late() and any timely in @trials {
+      not timely.count.is_late() and all_but(late.dates, id) == all_but(timely.dates, id)
+    }
+  }
+
+  when_late =
+    Set.of(@trials.filter(trial => trial.count.is_late()).map(trial => trial.other_dates(id)))
+  @trials.any(trial => not trial.count.is_late() and when_late.has(trial.other_dates(id)))
+}
+
+spec fn all_but(dates: [Day], id: DateId) -> [Day] {
+  if id < dates.size { dates[..id] + dates[id + 1..] } else { dates }
+}
+
+fn Trial.other_dates(self, id: DateId) -> List<Day> {
+  require id < @dates.size
+  claim result == all_but(@dates, id)
+
+  var others = @dates
+  _ = others.remove(id)
+  others
+}
+
+// Returns what the verdict would be if one date were settled as one of its recorded versions.
+pub fn Finding.verdict_if(self, id: DateId, day: Day) -> Verdict {
+  claim if result is :late {
+    every trial in @trials {
+      if trial.dates.get(id) == day { trial.count.is_late() }
+    }
+  }
+
+  claim if result is :in_time {
+    every trial in @trials {
+      if trial.dates.get(id) == day { not trial.count.is_late() }
+    }
+  }
+
+  var late = 0, total = 0
+  for trial in @trials {
+    if trial.dates[id] != day { continue }
+    total += 1
+    if trial.count.is_late() { late += 1 }
+  }
+
+  Verdict.of(late, total)
 }

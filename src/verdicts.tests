@@ -1,4 +1,4 @@
-import ./helpers { case_of, usual_tribunal }
+import ./helpers { case_of, on, usual_tribunal }
 
 // A decision that's emailed on 2026-03-02 has its deadline on 04-01, and one on 03-03 on 04-02.
 fn finding(sent: Str, received: Str, changes: Str = "") -> Finding {
@@ -29,4 +29,22 @@ test "the date of a review or an extension can be disputed too" {
 
 test "a version that can't be counted leaves the case with no verdict" {
   expect finding("2026-03-02 or 9999-12-30", "2026-06-01") fails days.PastCalendar {}
+}
+
+test "a dispute that moves the deadline, but not the answer, doesn't matter" {
+  expect not finding("2026-03-02 or 2026-03-03", each("2026-04-01", "2026-04-03")).turns_on(0)
+}
+
+test "a dispute that a review has overtaken doesn't matter" {
+  review = "review outcome sent by email: 2026-03-13 or 2026-03-16"
+  found = finding("2026-03-02 or 2026-03-03", "2026-04-14", review)
+  expect not found.turns_on(0) and not found.turns_on(1) and found.turns_on(2)
+}
+
+test "a dispute matters even if neither of its versions settles the case" {
+  found = finding("2026-03-02 or 2026-03-03", "2026-04-01 or 2026-04-02 or 2026-04-03")
+  expect found.turns_on(0)
+  expect found.verdict_if(0, on(each("2026-03-02", "2026-03-03"))) == :depends
+  expect found.verdict_if(1, on("2026-04-01")) == :in_time
+  expect found.verdict_if(1, on("2026-04-03")) == :late
 }
