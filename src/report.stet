@@ -1,6 +1,7 @@
 // Words a case's verdict, with the counting below it.
 import printf
 import ./cases { Case, DateId }
+import ./cautions
 import ./days { Day }
 import ./tribunal { Tribunal }
 import ./verdicts { Finding, Verdict }
@@ -22,6 +23,7 @@ table outcome(verdict: Verdict) -> Str {
 pub fn write(tribunal: Tribunal, case: Case, finding: Finding) -> Text {
   var report = ""
   add_line(edit report, 0, "Case {case.name}: {headline(finding.verdict)}")
+  for caution in cautions.find(tribunal.closures, finding) { add_line(edit report, 1, caution) }
   if finding.trials is [only] {
     for row in workings.rows(tribunal, only.count) { add_line(edit report, 1, row) }
     return report

@@ -58,3 +58,8 @@ test "each dispute is said to matter, or not to" {
         If Fri 2026-04-03 (stamp): late
     """
 }
+
+test "a caution comes straight after the verdict" {
+  expect report_on("decision sent by email: 2026-03-02\nappeal received: 2025-06-01")
+    .starts_with("Case A: IN TIME\n  Check the dates: the appeal is dated before the decision.\n")
+}
