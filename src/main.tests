@@ -88,3 +88,32 @@ test "lost output ends the run with 3" with scenarios {
     expect process.wait_for_exit(1m) == 3
   })
 }
+
+const every_event = """
+  case: A
+  decision sent by post: 2026-03-02 (log) or 2026-03-05 (café)
+  review outcome sent by courier: 2026-03-20
+  extension until: 2026-05-01
+  extension by: 2 months
+  appeal received: 2026-07-02
+  """
+
+// Changes one byte of a file, or cuts the file off there.
+test "a damaged file gives a verdict or a refusal, and never both" (position: u16, new_byte: u8?)
+    with scenarios {
+  (name, text) = each(("rules", usual_rules), ("closures", easter), ("cases", every_event))
+  var damaged = copy text.bytes
+  index = Int(position) % damaged.size
+  if new_byte is some(byte) { damaged[index] = byte } else { damaged.truncate(index) }
+
+  with_tool(() => {
+    write_file("cases", every_event)
+    write_file(name, damaged)
+    ran = run_command("rules closures cases")
+    if ran.exit_code == 0 {
+      expect ran.stdout.starts_with("Case ") and ran.stderr == ""
+    } else {
+      expect ran.exit_code is 1 | 2 and ran.stdout == "" and ran.stderr.starts_with("in-time: ")
+    }
+  })
+}

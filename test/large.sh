@@ -1,0 +1,36 @@
+#!/bin/sh
+# Runs the built program, $PROGRAM, on far more than a tribunal would give it.
+set -eu
+
+cat > rules <<END
+time to appeal: 1 month
+day one: the day after delivery
+closed on: Saturday, Sunday
+delivery by post: 2 open days
+END
+for year in $(seq 1100 2099); do echo "$year-12-24 to $year-12-31: Recess"; done > closures
+
+# The deadline is 2026-04-06 under the first version, and 2026-04-09 under the second.
+awk 'BEGIN {
+  for (number = 0; number < 30000; number++) {
+    print "case: " number
+    print "decision sent by post: 2026-03-02 or 2026-03-05"
+    print "appeal received: 2026-04-" (number % 3 == 0 ? "06" : number % 3 == 1 ? "09" : "10")
+  }
+}' > many
+"$PROGRAM" rules closures many > out
+for verdict in 'IN TIME' 'DEPENDS ON A DISPUTED DATE' 'LATE'; do
+  test "$(grep -c "^Case .*: $verdict$" out)" = 10000
+done
+
+# Of twelve disputed dates, only the last matters.
+{
+  echo 'case: A'
+  echo 'decision sent by post: 2026-01-05'
+  for month in $(seq -w 1 12); do echo "extension until: 2026-$month-01 or 2026-$month-15"; done
+  echo 'appeal received: 2026-12-10'
+} > disputed
+"$PROGRAM" rules closures disputed > out
+grep -q 'in time under 2048 of the 4096 versions' out
+test "$(grep 'changes the answer' out)" = \
+  '  The dispute over "extension until" (line 14) changes the answer:'
