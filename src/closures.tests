@@ -43,3 +43,9 @@ test "a wrong closure is refused with its line" {
     message: "the closure ends before it begins",
   }
 }
+
+test "no closure is lost, however its lines end" {
+  ending = each("\n", "\r\n", "\r")
+  expect parse("# Easter{ending}2026-04-03: Friday{ending}2026-04-06: Monday").size == 2
+  expect parse("2026-04-03{ending}Monday") fails Mistake { line: 2, .. }
+}

@@ -13,7 +13,10 @@ pub data Mistake { line: Int?, message: Text }
 // Leaves out blank lines and comments.
 pub fn split(text: Str) -> List<Line> {
   var lines = List<Line>()
-  for index, written in text.trim_prefix("\u{feff}").lines() {
+
+  // A lone CR ends a line too, or a closure's reason would swallow all the closures below it.
+  plain = text.trim_prefix("\u{feff}").replace("\r\n", "\n").replace("\r", "\n")
+  for index, written in plain.lines() {
     if written.is_blank() or written.trim().starts_with("#") { continue }
     (key, value) = written.cut(':')
     lines.push(Line { number: index + 1, key: normalized(key), value: (value else "").trim() })
