@@ -13,6 +13,11 @@ pub fn Closures.is_open(self, day: Day) -> Bool {
     if closure.first <= day <= closure.last { not result }
   }
 
+  // No other day is closed.
+  claim result
+    or @weekdays.has(days.weekday(day))
+    or any closure in @listed { closure.first <= day <= closure.last }
+
   not @weekdays.has(days.weekday(day)) and not @listed.any(closure => closure.covers(day))
 }
 
