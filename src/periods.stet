@@ -66,6 +66,7 @@ fn end_of_open_days(first: Day, amount: Amount, closures: Closures) -> Day {
 
   var day = first, left: Int = amount
   loop {
+    // The open days that have been passed, and those that are left, make up the period.
     invariant first <= day and left >= 1 and count_open(closures, first, day) + left == amount
 
     if closures.is_open(day) { left -= 1 }

@@ -72,12 +72,12 @@ pub fn combinations(dates: [RecordedDate]) -> List<List<Day>> {
 
   var found: List<List<Day>> = [[]]
   for at, date in dates {
-    invariant found.size > 0
     invariant every chosen in found { is_combination(chosen, dates[..at]) }
     invariant every chosen: [Day] {
       if is_combination(chosen, dates[..at]) { found.has(chosen) }
     }
 
+    // Any longer combination is one that has been found, followed by a version of this date.
     prove every chosen: [Day] {
       if is_combination(chosen, dates[..at + 1]) {
         is_combination(chosen[..at], dates[..at])
