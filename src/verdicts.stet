@@ -47,11 +47,15 @@ pub fn decide(tribunal: Tribunal, case: Case) -> Finding {
     trials.push(Trial { dates, count: counting.count(tribunal, case.timeline(dates)) })
   }
 
-  Finding { verdict: Verdict.of(trials.count(trial => trial.count.is_late()), trials.size), trials }
+  verdict = Verdict.of(
+    some_late: trials.any(trial => trial.count.is_late()),
+    some_in_time: trials.any(trial => not trial.count.is_late()),
+  )
+  Finding { verdict, trials }
 }
 
-fn Verdict.of(late: Int, total: Int) -> Verdict {
-  if late == 0 { :in_time } else if late == total { :late } else { :depends }
+fn Verdict.of(some_late: Bool, some_in_time: Bool) -> Verdict {
+  if not some_late { :in_time } else if some_in_time { :depends } else { :late }
 }
 
 // Says whether changing this date, and no other, can turn a late appeal into one that's in time.
@@ -83,24 +87,16 @@ fn Trial.other_dates(self, id: DateId) -> List<Day> {
 
 // Returns what the verdict would be if one date were settled as one of its recorded versions.
 pub fn Finding.verdict_if(self, id: DateId, day: Day) -> Verdict {
-  claim if result is :late {
-    every trial in @trials {
-      if trial.dates.get(id) == day { trial.count.is_late() }
-    }
+  spec can_be_late = any trial in @trials { trial.dates.get(id) == day and trial.count.is_late() }
+  spec can_be_in_time = any trial in @trials {
+    trial.dates.get(id) == day and not trial.count.is_late()
   }
 
-  claim if result is :in_time {
-    every trial in @trials {
-      if trial.dates.get(id) == day { not trial.count.is_late() }
-    }
-  }
+  claim (result is :in_time) == not can_be_late
+  claim (result is :depends) == (can_be_late and can_be_in_time)
 
-  var late = 0, total = 0
-  for trial in @trials {
-    if trial.dates[id] != day { continue }
-    total += 1
-    if trial.count.is_late() { late += 1 }
-  }
-
-  Verdict.of(late, total)
+  Verdict.of(
+    some_late: @trials.any(trial => trial.dates[id] == day and trial.count.is_late()),
+    some_in_time: @trials.any(trial => trial.dates[id] == day and not trial.count.is_late()),
+  )
 }
