@@ -19,3 +19,23 @@
 4. An extension never makes a deadline earlier, and nor does a review.
 5. An appeal that arrives on the last day is in time.
 6. A date that doesn't exist, or a line that isn't understood, never leads to a verdict.
+
+## Other rules that a user would notice
+- A month that has no day with the starting day's number ends the period on its last day, so a month
+  from 31 January ends on the last day of February.
+- If day one is the day of delivery, a period of months ends a day sooner, unless it was already cut
+  short in that way. A month that starts with 1 March ends on 31 March.
+- `day one` applies to the time to appeal and the time after a review. An allowance always starts on
+  the day after sending, and an extension on the day after the deadline.
+- A review or an extension counts even if it came after the time had run out.
+- An appeal that arrives before the clock starts is in time. One that arrives on a closed day counts
+  as arriving on that day.
+- A verdict has a caution, which doesn't alter it, if under some version the appeal or a review is
+  dated before the decision, or the appeal is late and no closure begins in some year of its count.
+- Versions of a date that name the same day are one version.
+- Cases that have the same name are all refused, since they might be versions of one appeal.
+- A case is refused if any version's count runs past the year 9999.
+- Rules that close every day of the week are refused, and so is a file with no cases. The list of
+  closures may be empty.
+- Capitals and extra spaces don't matter in keys, periods and the rules' other words. An allowance of
+  `0 days` means `same day`.
