@@ -7,45 +7,68 @@ import ./report
 import ./tribunal
 import ./verdicts
 
-type Few = Int where 1 <= it <= 12
-type Length = days(Few) | open_days(Few) | one_month
+type Few = Int where 1 <= it <= 14
+type Length = days(Few) | open_days(Few) | months(Few)
 
 // Days after the start of the test's calendar. They're few, so that dates often touch.
 type Offset = Int where 0 <= it <= 60
-data Dispute { first: Offset, second: Offset? }
 
-type Happening = review(Dispute) | until(Dispute) | by(Length)
+// What one source says of a date. Several may name the same day.
+type Source = log | postmark | receipt
+data Account { offset: Offset, source: Source? }
+type Accounts = List<Account> where 1 <= it.size <= 4
+
+type Route = post | email | courier
+data Allowance { length: Length?, moves: Bool }
+data Sending { route: Route, accounts: Accounts }
+
+type Happening = review(Sending) | until(Accounts) | by(Length)
 type Happenings = List<Happening> where it.size <= 3
-type Holidays = List<Offset> where it.size <= 12
+
+// With `more_days`, it's written as a range.
+data Holiday { offset: Offset, more_days: MoreDays? }
+type MoreDays = Int where 0 <= it <= 20
+type Holidays = List<Holiday> where it.size <= 12
+
+// Monday is 1. Rules that close all seven are refused.
+type WeekdayNumber = Int where 1 <= it <= 7
+type ClosedWeekdays = List<WeekdayNumber> where it.size <= 6
+
+const weekday_names: List<Text> = [
+  "Monday", "Tuesday", "Wednesday", "Thursday", "Friday", "Saturday", "Sunday",
+]
 
 data World {
   to_appeal: Length,
-  after_review: Length,
+  after_review: Length?,
   counts_delivery_day: Bool,
-  allowance: Length?,
-  delivery_moves: Bool,
-  closes_weekends: Bool,
+  allowances: [Allowance; 3],  // one for each route
+  closed_weekdays: ClosedWeekdays,
   holidays: Holidays,
-  sent: Dispute,
+  decision: Sending,
   happenings: Happenings,
-  received: Dispute,
+  received: Accounts,
+  arrives_near_deadline: Bool,  // whether the appeal's offsets start from the earliest deadline
 }
 
 fn next(date: Date, count: Int = 1) -> Date { date.plus_days(count) else panic("it's in range") }
 
-// It starts just before the end of a long month, and a leap February follows.
-fn date_at(offset: Int) -> Date { next(Date { year: 2028, month: 1, day: 25 }, offset) }
+// It's just before the end of a long month, and a leap February follows.
+const calendar_start = Date { year: 2028, month: 1, day: 25 }
 
-fn Dispute.dates(self) -> List<Date> {
-  if @second is some(other) and other != @first {
-    [date_at(@first), date_at(other)]
-  } else {
-    [date_at(@first)]
-  }
+// The different days that the accounts name.
+fn dates_of(accounts: [Account], origin: Date = calendar_start) -> List<Date> {
+  var dates = List<Date>()
+  for account in accounts { dates.push_unique(next(origin, account.offset)) }
+  dates
 }
 
+fn Holiday.first(self) -> Date { next(calendar_start, @offset) }
+fn Holiday.last(self) -> Date { next(@first(), @more_days else 0) }
+
 fn World.is_closed(self, date: Date) -> Bool {
-  (@closes_weekends and date.weekday() >= 6) or @holidays.any(offset => date_at(offset) == date)
+  @closed_weekdays.any(number => number == date.weekday())
+    or @holidays.any(holiday => holiday.first() <= date <= holiday.last())
 }
 
 fn World.moved(self, date: Date) -> Date {
@@ -57,27 +80,21 @@ fn World.last_day(self, length: Length, start: Date, counts_start: Bool) -> Date
   match length {
     :days(amount) => for _ in 0..amount { date = next(date) }
     :open_days(amount) => for _ in 0..amount { date = @moved(next(date)) }
-    :one_month => {
-      highest = if counts_start { start.day - 1 } else { start.day }
-      month = start.month % 12 + 1
-      while next(date).month == start.month
-          or (next(date).month == month and next(date).day <= highest) {
-        date = next(date)
-      }
+    :months(amount) => {
+      highest = (month_number(start) + amount, if counts_start { start.day - 1 } else { start.day })
+      while (month_number(next(date)), Int(next(date).day)) <= highest { date = next(date) }
     }
   }
 
   date
 }
 
-fn World.deadline(self, sent: Date, length: Length) -> Date {
-  var delivered = if @allowance is some(allowance) {
-    @last_day(allowance, sent, false)
-  } else {
-    sent
-  }
+fn month_number(date: Date) -> Int { date.year * 12 + date.month }
 
-  if @delivery_moves { delivered = @moved(delivered) }
+fn World.deadline(self, route: Route, sent: Date, length: Length) -> Date {
+  allowance = @allowances[Int(route)]
+  var delivered = if allowance.length is some(delay) { @last_day(delay, sent, false) } else { sent }
+  if allowance.moves { delivered = @moved(delivered) }
   @moved(@last_day(length, delivered, @counts_delivery_day))
 }
 
@@ -85,55 +102,96 @@ fn later(a: Date, b: Date) -> Date {
   if a < b { b } else { a }
 }
 
-// Returns the deadline and the day of arrival under each version. The last date changes fastest.
-fn World.outcomes(self) -> List<(Date, Date)> {
-  var deadlines = @sent.dates().map(sent => @deadline(sent, @to_appeal))
+// Returns the deadline under each version. The last date changes fastest.
+fn World.deadlines(self) -> List<Date> {
+  var deadlines =
+    dates_of(@decision.accounts).map(sent => @deadline(@decision.route, sent, @to_appeal))
   for happening in @happenings {
     deadlines = deadlines.flat_map(had => match happening {
-      :review(sent) => sent.dates().map(date => later(had, @deadline(date, @after_review)))
-      :until(granted) => granted.dates().map(date => later(had, @moved(date)))
+      :review(outcome) => dates_of(outcome.accounts)
+        .map(sent => later(had, @deadline(outcome.route, sent, @after_review else @to_appeal)))
+      :until(granted) => dates_of(granted).map(date => later(had, @moved(date)))
       :by(length) => List.filled(1, @moved(@last_day(length, had, false)))
     })
   }
 
-  deadlines.flat_map(deadline => @received.dates().map(received => (deadline, received)))
+  deadlines
 }
+
+fn World.arrival_origin(self) -> Date {
+  if not @arrives_near_deadline { return calendar_start }
+  @deadlines().min() else panic("every date has a version")
+}
+
+// Returns the deadline and the day of arrival under each version.
+fn World.outcomes(self) -> List<(Date, Date)> {
+  arrivals = dates_of(@received, @arrival_origin())
+  @deadlines().flat_map(deadline => arrivals.map(received => (deadline, received)))
+}
+
+// The three files.
 
 fn Length.written(self) -> Text {
   match self {
-    :days(amount) => "{amount} days"
-    :open_days(amount) => "{amount} open days"
-    :one_month => "1 month"
+    :days(amount) => amount.with_noun("day")
+    :open_days(amount) => amount.with_noun("open day")
+    :months(amount) => amount.with_noun("month")
   }
 }
 
-fn Dispute.written(self) -> Text { @dates().map(date => "{date}").join(" or ") }
+fn written(accounts: [Account], origin: Date = calendar_start) -> Text {
+  accounts
+    .map(account => {
+      source = if account.source is some(named) { " ({named.name})" } else { "" }
+      "{next(origin, account.offset)}{source}"
+    })
+    .join(" or ")
+}
+
+fn World.rules_file(self) -> Text {
+  closed = @closed_weekdays.map(number => weekday_names[number - 1]).join(", ")
+  var file = """
+    time to appeal: {@to_appeal.written()}
+    day one: the day {if @counts_delivery_day { "of" } else { "after" }} delivery
+    closed on: {if closed.is_empty() { "none" } else { closed }}
+
+    """
+  if @after_review is some(length) { file.add("time after review: {length.written()}\n") }
+  for route in Route.all {
+    allowance = @allowances[Int(route)]
+    moves = if allowance.moves { ", or the next open day" } else { "" }
+    file.add("delivery by {route.name}: {allowance.length?.written() else "same day"}{moves}\n")
+  }
+
+  file
+}
+
+fn World.closures_file(self) -> Text {
+  var file = ""
+  for at, holiday in @holidays {
+    range = if holiday.more_days is none { "" } else { " to {holiday.last()}" }
+    file.add("{holiday.first()}{range}: Holiday {at}\n")
+  }
+
+  file
+}
+
+fn World.cases_file(self) -> Text {
+  var file = "case: A\ndecision sent by {@decision.route.name}: {written(@decision.accounts)}\n"
+  for happening in @happenings {
+    file.add(match happening {
+      :review(sent) => "review outcome sent by {sent.route.name}: {written(sent.accounts)}\n"
+      :until(granted) => "extension until: {written(granted)}\n"
+      :by(length) => "extension by: {length.written()}\n"
+    })
+  }
+
+  file + "appeal received: {written(@received, @arrival_origin())}\n"
+}
 
 fn World.report(self) -> Text {
-  moves = if @delivery_moves { ", or the next open day" } else { "" }
-  rules_file = """
-    time to appeal: {@to_appeal.written()}
-    time after review: {@after_review.written()}
-    day one: the day {if @counts_delivery_day { "of" } else { "after" }} delivery
-    closed on: {if @closes_weekends { "Saturday, Sunday" } else { "none" }}
-    delivery by post: {@allowance?.written() else "same day"}{moves}
-    """
-  closures_file = @holidays.map(offset => "{date_at(offset)}\n").join("")
-  changes = @happenings.map(happening => match happening {
-    :review(sent) => "review outcome sent by post: {sent.written()}"
-    :until(granted) => "extension until: {granted.written()}"
-    :by(length) => "extension by: {length.written()}"
-  })
-
-  cases_file = """
-    case: A
-    decision sent by post: {@sent.written()}
-    {changes.join("\n")}
-    appeal received: {@received.written()}
-    """
-
-  rules = tribunal.parse(rules_file, closures.parse(closures_file))
-  case = cases.split(cases_file)[0].parse(rules.methods)
+  rules = tribunal.parse(@rules_file(), closures.parse(@closures_file()))
+  case = cases.split(@cases_file())[0].parse(rules.methods)
   report.write(rules, case, verdicts.decide(rules, case))
 }
 
