@@ -123,12 +123,6 @@ fn World.arrival_origin(self) -> Date {
   @deadlines().min() else panic("every date has a version")
 }
 
-// Returns the deadline and the day of arrival under each version.
-fn World.outcomes(self) -> List<(Date, Date)> {
-  arrivals = dates_of(@received, @arrival_origin())
-  @deadlines().flat_map(deadline => arrivals.map(received => (deadline, received)))
-}
-
 // The three files.
 
 fn Length.written(self) -> Text {
@@ -195,32 +189,149 @@ fn World.report(self) -> Text {
   report.write(rules, case, verdicts.decide(rules, case))
 }
 
-// Reads each version's last deadline, and the arrival below it, from a report.
-fn printed_outcomes(printed: Str) -> List<(Date, Date)> {
-  var outcomes = List<(Date, Date)>()
-  rows = printed.lines()
-  for at, row in rows {
-    if row.contains("Appeal received") { outcomes.push((row_date(rows[at - 1]), row_date(row))) }
-  }
+// The report that's expected.
 
-  outcomes
+// A line of the case that has a date.
+data Dated { name: Text, accounts: List<Account>, origin: Date }
+
+fn Dated.new(event: Str, line: Int, accounts: [Account], origin: Date = calendar_start) -> Dated {
+  Dated { name: "\"{event}\" (line {line})", accounts, origin }
 }
 
-fn row_date(row: Str) -> Date { Date.parse(row.trim()[4..14]) else panic("a row has a date") }
+fn Dated.dates(self) -> List<Date> { dates_of(@accounts, @origin) }
 
-test "the printed verdict and deadlines match the model" (world: World) {
-  outcomes = world.outcomes()
-  late = outcomes.count(((deadline, received)) => deadline < received)
-  verdict = if late == 0 {
-    "IN TIME"
-  } else if late == outcomes.size {
-    "LATE"
-  } else {
-    "DEPENDS ON A DISPUTED DATE"
+fn Dated.version(self, date: Date) -> Text {
+  sources = @accounts
+    .filter(account => next(@origin, account.offset) == date)
+    .filter_map(account => account.source?.name)
+  if sources.is_empty() { shown(date) } else { "{shown(date)} ({sources.join("; ")})" }
+}
+
+fn shown(date: Date) -> Text { "{weekday_names[date.weekday() - 1][..3]} {date}" }
+
+fn World.dated_lines(self) -> List<Dated> {
+  var found: List<Dated> = [Dated("decision sent by {@decision.route.name}", 2, @decision.accounts)]
+  for at, happening in @happenings {
+    match happening {
+      :review(sent) =>
+        found.push(Dated("review outcome sent by {sent.route.name}", 3 + at, sent.accounts))
+      :until(granted) => found.push(Dated("extension until", 3 + at, granted))
+      :by(_) => {}
+    }
   }
 
-  printed = world.report()
-  expect printed.starts_with("Case A: {verdict}\n")
-  expect printed_outcomes(printed) == outcomes
-  expect printed.contains("changes the answer") == (0 < late < outcomes.size)
+  found + [Dated("appeal received", 3 + @happenings.size, @received, @arrival_origin())]
+}
+
+// One version of each date, and what comes of it.
+data Telling { dates: List<Date>, deadline: Date, received: Date }
+
+fn Telling.is_late(self) -> Bool { @deadline < @received }
+
+fn World.tellings(self) -> List<Telling> {
+  var choices: List<List<Date>> = [[]]
+  for dated in @dated_lines() {
+    choices = choices.flat_map(chosen => dated.dates().map(date => chosen + [date]))
+  }
+
+  deadlines = @deadlines()
+  arrivals = choices.size / deadlines.size
+  var tellings = List<Telling>()
+  for at, dates in choices {
+    tellings.push(Telling {
+      dates,
+      deadline: deadlines[at / arrivals],
+      received: dates[dates.size - 1],
+    })
+  }
+
+  tellings
+}
+
+fn by_answers(tellings: [Telling], in_time: Str, late: Str, mixed: Str) -> Text {
+  if tellings.all(telling => telling.is_late()) { return late }
+  if tellings.any(telling => telling.is_late()) { mixed } else { in_time }
+}
+
+// Says whether two tellings that differ in this date alone have different answers.
+fn matters(tellings: [Telling], position: Int) -> Bool {
+  tellings.any(
+    one => one.is_late() and tellings.any(other => {
+      not other.is_late()
+        and one.dates[..position] == other.dates[..position]
+        and one.dates[position + 1..] == other.dates[position + 1..]
+    })
+  )
+}
+
+fn dispute_lines(tellings: [Telling], position: Int, dated: Dated) -> List<Text> {
+  if dated.dates().size == 1 { return [] }
+  if not matters(tellings, position) {
+    return ["  The dispute over {dated.name} doesn't change the answer."]
+  }
+
+  ["  The dispute over {dated.name} changes the answer:"] + dated.dates().map(date => {
+    settled = tellings.filter(telling => telling.dates[position] == date)
+    answer = by_answers(settled, "in time", "late", "it depends on the other dates")
+    "    If {dated.version(date)}: {answer}"
+  })
+}
+
+// The dated rows and the cautions are left out, but for each version's deadline and arrival.
+fn World.expected(self) -> List<Text> {
+  tellings = @tellings()
+  total = tellings.size
+  var lines: List<Text> = [
+    "Case A: {by_answers(tellings, "IN TIME", "LATE", "DEPENDS ON A DISPUTED DATE")}",
+  ]
+  if total == 1 {
+    return lines + [shown(tellings[0].deadline), shown(tellings[0].received)]
+  }
+
+  in_time = tellings.count(telling => not telling.is_late())
+  lines.push(
+    by_answers(
+      tellings,
+      "  It's in time under each of the {total} versions of the dates.",
+      "  It's late under each of the {total} versions of the dates.",
+      "  It's in time under {in_time} of the {total} versions of the dates, so it can't be called late.",
+    )
+  )
+
+  dated_lines = @dated_lines()
+  for position, dated in dated_lines { lines += dispute_lines(tellings, position, dated) }
+  for at, telling in tellings {
+    lines += [
+      "",
+      "  Version {at + 1} of {total}: {if telling.is_late() { "late" } else { "in time" }}",
+    ]
+    for position, dated in dated_lines {
+      if dated.dates().size > 1 {
+        lines.push("    Taking {dated.name} as {dated.version(telling.dates[position])}")
+      }
+    }
+
+    lines += [shown(telling.deadline), shown(telling.received)]
+  }
+
+  lines
+}
+
+fn without_workings(printed: Str) -> List<Text> {
+  var kept = List<Text>()
+  rows = printed.lines()
+  for at, row in rows {
+    is_dated = row.trim().slice(4, 14) is some(date) and Date.parse(date) is not none
+    if row.contains("Appeal received") {
+      kept += [rows[at - 1].trim()[..14], row.trim()[..14]]
+    } else if not is_dated and not row.starts_with("  Check the ") {
+      kept.push(row)
+    }
+  }
+
+  kept
+}
+
+test "the verdict, the disputes and each version's deadline match the model" (world: World) {
+  expect without_workings(world.report()) == world.expected()
 }
