@@ -1,11 +1,8 @@
-// Compares the whole way from the three files to a report with a slow model of the rules. The model
-// walks through Stet's own calendar a day at a time, and shares no code with the program.
+// Compares all that the command prints with a slow model of the rules. The model walks through
+// Stet's own calendar a day at a time, and shares no code with the program.
 import time { Date }
-import ./cases
-import ./closures
-import ./report
-import ./tribunal
-import ./verdicts
+import server/scenarios { CommandResult, run_command }
+import ./main
 
 type Few = Int where 1 <= it <= 14
 type Length = days(Few) | open_days(Few) | months(Few)
@@ -91,36 +88,111 @@ fn World.last_day(self, length: Length, start: Date, counts_start: Bool) -> Date
 
 fn month_number(date: Date) -> Int { date.year * 12 + date.month }
 
-fn World.deadline(self, route: Route, sent: Date, length: Length) -> Date {
-  allowance = @allowances[Int(route)]
-  var delivered = if allowance.length is some(delay) { @last_day(delay, sent, false) } else { sent }
-  if allowance.moves { delivered = @moved(delivered) }
-  @moved(@last_day(length, delivered, @counts_delivery_day))
+// A count in progress, with the rows that show it.
+data Sheet { rows: List<Text>, deadline: Date }
+
+fn Sheet.add(edit self, date: Date, words: Str) { @rows.push("{shown(date)}  {words}") }
+
+fn Sheet.add_closed(edit self, world: World, from: Date, until: Date) {
+  var date = from
+  while date < until {
+    if world.holidays.find_where(holiday => holiday.first() <= date <= holiday.last()) is some(at) {
+      @add(date, "  Closed: Holiday {at}")
+    } else if world.is_closed(date) {
+      @add(date, "  Closed: {weekday_names[date.weekday() - 1]}")
+    }
+
+    date = next(date)
+  }
 }
 
-fn later(a: Date, b: Date) -> Date {
-  if a < b { b } else { a }
-}
-
-// Returns the deadline under each version. The last date changes fastest.
-fn World.deadlines(self) -> List<Date> {
-  var deadlines =
-    dates_of(@decision.accounts).map(sent => @deadline(@decision.route, sent, @to_appeal))
-  for happening in @happenings {
-    deadlines = deadlines.flat_map(had => match happening {
-      :review(outcome) => dates_of(outcome.accounts)
-        .map(sent => later(had, @deadline(outcome.route, sent, @after_review else @to_appeal)))
-      :until(granted) => dates_of(granted).map(date => later(had, @moved(date)))
-      :by(length) => List.filled(1, @moved(@last_day(length, had, false)))
-    })
+fn Sheet.count(edit self, world: World, length: Length, start: Date, counts_start: Bool) -> Date {
+  end = world.last_day(length, start, counts_start)
+  if length is :open_days(_) {
+    @add_closed(world, if counts_start { start } else { next(start) }, end)
   }
 
-  deadlines
+  end
+}
+
+fn Sheet.deliver(edit self, world: World, route: Route, sent: Date) -> Date {
+  allowance = world.allowances[Int(route)]
+  var date = sent, timing = "on the day that it was sent"
+  if allowance.length is some(length) {
+    date = @count(world, length, sent, false)
+    timing = "after {length.written()}"
+  }
+
+  if not (allowance.moves and world.is_closed(date)) {
+    @add(date, "Counts as delivered {timing}")
+    return date
+  }
+
+  @add(date, "Would count as delivered {timing}")
+  @add_closed(world, date, world.moved(date))
+  @add(world.moved(date), "Counts as delivered on the next open day")
+  world.moved(date)
+}
+
+fn Sheet.run_clock(edit self, world: World, title: Str, route: Route, sent: Date, length: Length) {
+  @add(sent, "{title} sent by {route.name}")
+  delivered = @deliver(world, route, sent)
+  end = @count(world, length, delivered, world.counts_delivery_day)
+  start = if world.counts_delivery_day { "starting with the day of" } else { "after" }
+  @give_time(world, end, "End of {length.written()} {start} delivery")
+}
+
+fn Sheet.give_time(edit self, world: World, end: Date, words: Str) {
+  @add(end, words)
+  if end < @deadline {
+    return @add(@deadline, "Deadline unchanged, as it was already later")
+  }
+
+  @deadline = world.moved(end)
+  @add_closed(world, end, @deadline)
+  @add(
+    @deadline,
+    if @deadline == end { "Deadline" } else { "Deadline, moved to the next open day" },
+  )
+}
+
+// `dates` has one date for the decision, and one for each review and each extension until a day.
+fn World.sheet(self, dates: [Date]) -> Sheet {
+  var sheet = Sheet { rows: [], deadline: calendar_start }, used = 1
+  sheet.run_clock(self, "Decision", @decision.route, dates[0], @to_appeal)
+  for happening in @happenings {
+    match happening {
+      :review(sent) => {
+        title = "Clock restarts: review outcome"
+        sheet.run_clock(self, title, sent.route, dates[used], @after_review else @to_appeal)
+      }
+      :until(_) => sheet.give_time(self, dates[used], "Extension granted until this day")
+      :by(length) => {
+        end = sheet.count(self, length, sheet.deadline, false)
+        sheet.give_time(self, end, "End of an extension by {length.written()}")
+      }
+    }
+
+    if happening is not :by(_) { used += 1 }
+  }
+
+  sheet
+}
+
+// Every way to choose one version of each date. The last date changes fastest.
+fn choices(dated_lines: [Dated]) -> List<List<Date>> {
+  var found: List<List<Date>> = [[]]
+  for dated in dated_lines {
+    found = found.flat_map(chosen => dated.dates().map(date => chosen + [date]))
+  }
+
+  found
 }
 
 fn World.arrival_origin(self) -> Date {
   if not @arrives_near_deadline { return calendar_start }
-  @deadlines().min() else panic("every date has a version")
+  choices(@lines_before_appeal()).map(dates => @sheet(dates).deadline).min()
+    else panic("every date has a version")
 }
 
 // The three files.
@@ -183,12 +255,6 @@ fn World.cases_file(self) -> Text {
   file + "appeal received: {written(@received, @arrival_origin())}\n"
 }
 
-fn World.report(self) -> Text {
-  rules = tribunal.parse(@rules_file(), closures.parse(@closures_file()))
-  case = cases.split(@cases_file())[0].parse(rules.methods)
-  report.write(rules, case, verdicts.decide(rules, case))
-}
-
 // The report that's expected.
 
 // A line of the case that has a date.
@@ -209,7 +275,7 @@ fn Dated.version(self, date: Date) -> Text {
 
 fn shown(date: Date) -> Text { "{weekday_names[date.weekday() - 1][..3]} {date}" }
 
-fn World.dated_lines(self) -> List<Dated> {
+fn World.lines_before_appeal(self) -> List<Dated> {
   var found: List<Dated> = [Dated("decision sent by {@decision.route.name}", 2, @decision.accounts)]
   for at, happening in @happenings {
     match happening {
@@ -220,32 +286,60 @@ fn World.dated_lines(self) -> List<Dated> {
     }
   }
 
-  found + [Dated("appeal received", 3 + @happenings.size, @received, @arrival_origin())]
+  found
+}
+
+fn World.dated_lines(self) -> List<Dated> {
+  @lines_before_appeal()
+    + [Dated("appeal received", 3 + @happenings.size, @received, @arrival_origin())]
 }
 
 // One version of each date, and what comes of it.
-data Telling { dates: List<Date>, deadline: Date, received: Date }
+data Telling { dates: List<Date>, sheet: Sheet, days_late: Int }
 
-fn Telling.is_late(self) -> Bool { @deadline < @received }
+fn Telling.is_late(self) -> Bool { @days_late > 0 }
 
-fn World.tellings(self) -> List<Telling> {
-  var choices: List<List<Date>> = [[]]
-  for dated in @dated_lines() {
-    choices = choices.flat_map(chosen => dated.dates().map(date => chosen + [date]))
+fn World.telling(self, dates: [Date]) -> Telling {
+  var sheet = @sheet(dates)
+  received = dates[dates.size - 1]
+  days_late = received.day_number() - sheet.deadline.day_number()
+  margin = match days_late {
+    0 => "on the last day"
+    _ if days_late > 0 => "{days_late.with_noun("day")} after the deadline"
+    else => "{(-days_late).with_noun("day")} before the deadline"
   }
 
-  deadlines = @deadlines()
-  arrivals = choices.size / deadlines.size
-  var tellings = List<Telling>()
-  for at, dates in choices {
-    tellings.push(Telling {
-      dates,
-      deadline: deadlines[at / arrivals],
-      received: dates[dates.size - 1],
-    })
+  sheet.add(received, "Appeal received {margin}")
+  Telling { dates, sheet, days_late }
+}
+
+fn World.cautions(self, tellings: [Telling]) -> List<Text> {
+  dated_lines = @dated_lines()
+  var found = List<Text>()
+  for telling in tellings {
+    for (position, event) in [(dated_lines.size - 1, "the appeal")] + reviews(dated_lines) {
+      if telling.dates[position] < telling.dates[0] {
+        found.push_unique("  Check the dates: {event} is dated before the decision.")
+      }
+    }
+
+    // Every holiday begins in 2028, as every count does.
+    year = if @holidays.is_empty() { 2028 } else { 2029 }
+    if telling.is_late() and telling.sheet.deadline.year >= year {
+      found.push_unique("  Check the closures: none is listed as beginning in {year}.")
+    }
   }
 
-  tellings
+  found
+}
+
+fn reviews(dated_lines: [Dated]) -> List<(Int, Text)> {
+  var found = List<(Int, Text)>()
+  for position, dated in dated_lines {
+    if dated.name.contains("review") { found.push((position, "a review")) }
+  }
+
+  found
 }
 
 fn by_answers(tellings: [Telling], in_time: Str, late: Str, mixed: Str) -> Text {
@@ -277,17 +371,14 @@ fn dispute_lines(tellings: [Telling], position: Int, dated: Dated) -> List<Text>
   })
 }
 
-// The dated rows and the cautions are left out, but for each version's deadline and arrival.
-fn World.expected(self) -> List<Text> {
-  tellings = @tellings()
-  total = tellings.size
-  var lines: List<Text> = [
-    "Case A: {by_answers(tellings, "IN TIME", "LATE", "DEPENDS ON A DISPUTED DATE")}",
-  ]
-  if total == 1 {
-    return lines + [shown(tellings[0].deadline), shown(tellings[0].received)]
-  }
+fn World.report_lines(self) -> List<Text> {
+  dated_lines = @dated_lines()
+  tellings = choices(dated_lines).map(dates => @telling(dates))
+  verdict = by_answers(tellings, "IN TIME", "LATE", "DEPENDS ON A DISPUTED DATE")
+  var lines = ["Case A: {verdict}"] + @cautions(tellings)
+  if tellings is [only] { return lines + only.sheet.rows.map(row => "  {row}") }
 
+  total = tellings.size
   in_time = tellings.count(telling => not telling.is_late())
   lines.push(
     by_answers(
@@ -298,40 +389,27 @@ fn World.expected(self) -> List<Text> {
     )
   )
 
-  dated_lines = @dated_lines()
   for position, dated in dated_lines { lines += dispute_lines(tellings, position, dated) }
   for at, telling in tellings {
-    lines += [
-      "",
-      "  Version {at + 1} of {total}: {if telling.is_late() { "late" } else { "in time" }}",
-    ]
+    answer = if telling.is_late() { "late" } else { "in time" }
+    lines += ["", "  Version {at + 1} of {total}: {answer}"]
     for position, dated in dated_lines {
       if dated.dates().size > 1 {
         lines.push("    Taking {dated.name} as {dated.version(telling.dates[position])}")
       }
     }
 
-    lines += [shown(telling.deadline), shown(telling.received)]
+    lines += telling.sheet.rows.map(row => "    {row}")
   }
 
   lines
 }
 
-fn without_workings(printed: Str) -> List<Text> {
-  var kept = List<Text>()
-  rows = printed.lines()
-  for at, row in rows {
-    is_dated = row.trim().slice(4, 14) is some(date) and Date.parse(date) is not none
-    if row.contains("Appeal received") {
-      kept += [rows[at - 1].trim()[..14], row.trim()[..14]]
-    } else if not is_dated and not row.starts_with("  Check the ") {
-      kept.push(row)
-    }
-  }
-
-  kept
-}
-
-test "the verdict, the disputes and each version's deadline match the model" (world: World) {
-  expect without_workings(world.report()) == world.expected()
+test "the command prints just what the model does" (world: World) with scenarios {
+  (rules, closures, cases) = (world.rules_file(), world.closures_file(), world.cases_file())
+  files = [("rules", rules.bytes), ("closures", closures.bytes), ("cases", cases.bytes)]
+  scenarios.run(main.main, autostart: false, files: files, () => {
+    expect run_command("rules closures cases")
+      == CommandResult { stdout: world.report_lines().join("\n") + "\n" }
+  })
 }
