@@ -20,7 +20,7 @@ pub table DayOne | offset: u8 {
   same_day       | 0
 }
 
-// Says that the period's last day is `end`. Months are left to Python, so nothing is said of them.
+// Says that the period's last day is `end`.
 pub spec fn Period.ends_on(
   self,
   end: Day,
@@ -33,9 +33,22 @@ pub spec fn Period.ends_on(
     :days => end - first + 1 == @amount
     :open_days =>
       first <= end and closures.is_open(end) and count_open(closures, first, end + 1) == @amount
-    :months => true
+    :months => every day in first..=days.last_day {
+      (day <= end) == is_within_months(day, start, @amount, day_one)
+    }
   }
 }
+
+// A period of months runs through the day that has its starting day's number, or stops just short
+// of that day if the starting day counts.
+spec fn is_within_months(day: Int, start: Int, amount: Int, day_one: DayOne) -> Bool {
+  (date, from) = (time.date_of_epoch_day(day), time.date_of_epoch_day(start))
+  months_passed = month_number(date) - month_number(from)
+  if months_passed != amount { return months_passed < amount }
+  if day_one is :day_after { date.day <= from.day } else { date.day < from.day }
+}
+
+spec fn month_number(date: time.Date) -> Int { date.year * 12 + date.month - 1 }
 
 spec fn count_open(closures: Closures, from: Int, until: Int) -> Int {
   decreases max(until - from, 0)
@@ -48,6 +61,9 @@ spec fn count_open(closures: Closures, from: Int, until: Int) -> Int {
 // Returns the period's last day, which may be closed.
 pub fn Period.end(self, start: Day, day_one: DayOne, closures: Closures) -> Day {
   claim if succeeds { @ends_on(result, start, day_one, closures) }
+
+  // No period is over before its first day.
+  claim if succeeds { result >= start + day_one.offset }
 
   first = days.add(start, day_one.offset)
   match @unit {
@@ -78,6 +94,13 @@ fn end_of_open_days(first: Day, amount: Amount, closures: Closures) -> Day {
 // If the starting day counts, the period ends a day sooner. But a month that's too short to have
 // the starting day's number has already lost that day, so it runs to its end either way.
 fn end_of_months(start: Day, amount: Amount, day_one: DayOne) -> Day {
+  claim if succeeds { result >= start + day_one.offset }
+  claim if succeeds {
+    every day in start..=days.last_day {
+      (day <= result) == is_within_months(day, start, amount, day_one)
+    }
+  }
+
   from = time.Date.from_day_number(start)
   later = Calendar.add_months(from, amount) else fail PastCalendar {}
   if day_one is :same_day and later.day == from.day {
