@@ -32,6 +32,15 @@ pub spec fn Closures.is_first_open(self, found: Day, from: Day) -> Bool {
   from <= found and @is_open(found) and every day in from..found { not @is_open(day) }
 }
 
+// The same day as a value, or `past_calendar` if there's none.
+pub spec fn Closures.next_open(self, from: Int) -> Int {
+  decreases max(days.past_calendar - from, 0)
+  claim min(from, days.past_calendar) <= result <= days.past_calendar
+
+  if from > days.last_day { return days.past_calendar }
+  if Day.of(from) is some(day) and @is_open(day) { from } else { @next_open(from + 1) }
+}
+
 // Returns the day itself if it's open, and otherwise the next one that is.
 pub fn Closures.first_open(self, from: Day) -> Day {
   claim if succeeds { @is_first_open(result, from) }
@@ -39,8 +48,19 @@ pub fn Closures.first_open(self, from: Day) -> Day {
     every day in from..=days.last_day { not @is_open(day) }
   }
 
+  claim if @next_open(from) <= days.last_day {
+    succeeds and result == @next_open(from)
+  } else {
+    fails
+  }
+
   var day = from
-  while not @is_open(day) { day = days.add(day, 1) }
+  while not @is_open(day) {
+    invariant @next_open(day) == @next_open(from)
+
+    day = days.add(day, 1)
+  }
+
   day
 }
 

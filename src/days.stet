@@ -5,6 +5,9 @@ import ./python_calendar { Calendar }
 // Python's calendar ends on 9999-12-31.
 pub const last_day = 2_932_896
 
+// In claims, this stands for any day after the calendar's end.
+pub const past_calendar = last_day + 1
+
 // The number of days since 1970-01-01.
 pub type Day = time.DayNumber
 

@@ -1,7 +1,7 @@
 // Lengths of time such as "30 days", "2 open days" and "1 month", and the day on which each ends.
 import time
 import ./closures { Closures }
-import ./days { Day, PastCalendar }
+import ./days { Day, PastCalendar, past_calendar }
 import ./lines { Line }
 import ./python_calendar { Calendar }
 
@@ -58,9 +58,48 @@ spec fn count_open(closures: Closures, from: Int, until: Int) -> Int {
   count_open(closures, from, until - 1) + if is_open { 1 } else { 0 }
 }
 
+// The same day as a value, or `past_calendar` if the period outlasts the calendar.
+pub spec fn Period.last_day(self, start: Int, day_one: DayOne, closures: Closures) -> Int {
+  claim min(start, past_calendar) <= result <= past_calendar
+
+  if start > days.last_day { return past_calendar }
+  first = start + day_one.offset
+  match @unit {
+    :days => min(first + @amount - 1, past_calendar)
+    :open_days => nth_open(closures, first, @amount)
+    :months => last_of_months(start, @amount, day_one)
+  }
+}
+
+spec fn nth_open(closures: Closures, from: Int, count: Int) -> Int {
+  decreases max(count, 0)
+  claim min(from, past_calendar) <= result <= past_calendar
+
+  first = closures.next_open(from)
+  if count <= 1 { first } else { nth_open(closures, first + 1, count - 1) }
+}
+
+spec fn last_of_months(start: Int, amount: Amount, day_one: DayOne) -> Int {
+  from = time.date_of_epoch_day(start)
+  number = month_number(from) + amount
+  (year, month) = (number / 12, number % 12 + 1)
+  days_into_month = min(from.day - 1 + day_one.offset, time.month_length(year, month))
+  first_of_month = if year > 9999 {
+    past_calendar + (number - 120_000)
+  } else {
+    time.epoch_day(time.Date { year, month, day: 1 })
+  }
+
+  min(first_of_month - 1 + days_into_month, past_calendar)
+}
+
 // Returns the period's last day, which may be closed.
 pub fn Period.end(self, start: Day, day_one: DayOne, closures: Closures) -> Day {
   claim if succeeds { @ends_on(result, start, day_one, closures) }
+
+  // It fails only if the calendar has no such day.
+  spec expected = @last_day(start, day_one, closures)
+  claim if expected <= days.last_day { succeeds and result == expected } else { fails }
 
   // No period is over before its first day.
   claim if succeeds { result >= start + day_one.offset }
@@ -80,10 +119,14 @@ fn end_of_open_days(first: Day, amount: Amount, closures: Closures) -> Day {
       and count_open(closures, first, result + 1) == amount
   }
 
+  spec expected = nth_open(closures, first, amount)
+  claim if expected <= days.last_day { succeeds and result == expected } else { fails }
+
   var day = first, left: Int = amount
   loop {
     // The open days that have been passed, and those that are left, make up the period.
     invariant first <= day and left >= 1 and count_open(closures, first, day) + left == amount
+    invariant nth_open(closures, day, left) == expected
 
     if closures.is_open(day) { left -= 1 }
     if left == 0 { return day }
@@ -101,7 +144,17 @@ fn end_of_months(start: Day, amount: Amount, day_one: DayOne) -> Day {
     }
   }
 
+  spec expected = last_of_months(start, amount, day_one)
+  claim if expected <= days.last_day { succeeds and result == expected } else { fails }
+
   from = time.Date.from_day_number(start)
+
+  // Such a period ends with a month, and the calendar may have no month after that one.
+  if day_one is :same_day and from.day == 1 {
+    last_month = Calendar.add_months(from, amount - 1) else fail PastCalendar {}
+    return last_month.with_day(31).day_number()
+  }
+
   later = Calendar.add_months(from, amount) else fail PastCalendar {}
   if day_one is :same_day and later.day == from.day {
     later.day_number() - 1

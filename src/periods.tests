@@ -38,6 +38,11 @@ test "a period can't run past the calendar" {
   expect endless.end(on("9990-01-01"), :day_after, usual_closures()) fails PastCalendar {}
 }
 
+test "a period may end on the calendar's last day" {
+  expect ends(each("1 month", "31 days"), "9999-12-01", :same_day) == "9999-12-31"
+  expect period("1 month").end(on("9999-12-02"), :same_day, usual_closures()) fails PastCalendar {}
+}
+
 test "a period reads back as it's shown" {
   text = each("1 day", "30 days", "1 open day", "2 open days", "1 month", "18 months")
   expect period(text).show() == text
