@@ -12,11 +12,28 @@ pub data Entry { heading: Line, body: List<Line> = [], is_name_shared: Bool = fa
 // A position in a case's list of dates.
 pub type DateId = Size
 
-pub data Case { name: Text, dates: List<RecordedDate>, events: Timeline<DateId> }
+pub type Case {
+  pub readonly name: Text,
+  pub readonly dates: List<RecordedDate>,
+  pub readonly events: Timeline<DateId>,
+}
+  // Each event's date is in the list.
+  claim @events.decision.sent < @dates.size and @events.received < @dates.size
+  claim every change in @events.changes { has_date_below(change, @dates.size) }
+
+spec fn has_date_below(change: Change<DateId>, count: Int) -> Bool {
+  match change {
+    :review(outcome) => outcome.sent < count
+    :extension_until(id) => id < count
+    :extension_by(_) => true
+  }
+}
 
 // Returns what happened if each of the case's dates was the one that's at its position in `chosen`.
 pub fn Case.timeline(self, chosen: [Day]) -> Timeline<Day> {
+  proved require chosen.size == @dates.size
   claim @reads_as(result, chosen)
+  claim never panics
 
   Timeline {
     decision: dated(@events.decision, chosen),

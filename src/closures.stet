@@ -54,6 +54,8 @@ pub fn Closures.first_open(self, from: Day) -> Day {
     fails
   }
 
+  claim terminates
+
   var day = from
   while not @is_open(day) {
     invariant @next_open(day) == @next_open(from)

@@ -1,5 +1,5 @@
 // Works out an appeal's deadline from its dates, and keeps each stage so that it can be shown.
-import ./days { Day }
+import ./days { Day, past_calendar }
 import ./periods { Period }
 import ./tribunal { Method, Tribunal }
 
@@ -34,6 +34,10 @@ pub fn Count.is_late(self) -> Bool { @timeline.received > @deadline }
 pub fn count(tribunal: Tribunal, timeline: Timeline<Day>) -> Count {
   claim if succeeds { result.timeline == timeline and result.follows(tribunal) }
 
+  // It fails only if the deadline would be after the calendar's end.
+  spec expected = final_deadline(tribunal, timeline.decision, timeline.changes)
+  claim if expected <= days.last_day { succeeds and result.deadline == expected } else { fails }
+
   // Nobody has to appeal by a day on which the tribunal is closed.
   claim if succeeds { tribunal.closures.is_open(result.deadline) }
 
@@ -53,7 +57,9 @@ pub fn count(tribunal: Tribunal, timeline: Timeline<Day>) -> Count {
 
   first = start_clock(tribunal, timeline.decision)
   var stages: List<Stage> = [first], deadline = first.deadline
-  for change in timeline.changes {
+  for at, change in timeline.changes {
+    invariant deadline_after_all(tribunal, timeline.changes[at..], deadline) == expected
+
     stage = apply(tribunal, change, deadline)
     deadline = stage.deadline
     stages.push(stage)
@@ -64,6 +70,8 @@ pub fn count(tribunal: Tribunal, timeline: Timeline<Day>) -> Count {
 
 fn start_clock(tribunal: Tribunal, decision: Notice<Day>) -> Stage {
   claim if succeeds { result.follows_decision(tribunal, decision) }
+  spec expected = first_deadline(tribunal, decision)
+  claim if expected <= days.last_day { succeeds and result.deadline == expected } else { fails }
 
   delivery = deliver(tribunal, decision)
   end = tribunal.time_to_appeal.end(delivery.day, tribunal.day_one, tribunal.closures)
@@ -73,6 +81,8 @@ fn start_clock(tribunal: Tribunal, decision: Notice<Day>) -> Stage {
 fn apply(tribunal: Tribunal, change: Change<Day>, in_force: Day) -> Stage {
   claim if succeeds { result.follows_change(tribunal, change, in_force) }
   claim if succeeds { result.deadline >= in_force }
+  spec expected = deadline_after_one(tribunal, change, in_force)
+  claim if expected <= days.last_day { succeeds and result.deadline == expected } else { fails }
 
   closures = tribunal.closures
   (cause, end) = match change {
@@ -93,6 +103,8 @@ fn apply(tribunal: Tribunal, change: Change<Day>, in_force: Day) -> Stage {
 
 fn deliver(tribunal: Tribunal, notice: Notice<Day>) -> Delivery {
   claim if succeeds { result.follows(tribunal, notice) }
+  spec expected = delivery_day(tribunal, notice)
+  claim if expected <= days.last_day { succeeds and result.day == expected } else { fails }
 
   closures = tribunal.closures
   allowance_end = match notice.method.allowance {
@@ -109,7 +121,55 @@ fn deliver(tribunal: Tribunal, notice: Notice<Day>) -> Delivery {
   Delivery { notice, allowance_end, day }
 }
 
-// The counting rules, as the claims state them.
+// The deadline as a value, which is `past_calendar` if it can't be counted.
+
+pub spec fn final_deadline(
+  tribunal: Tribunal,
+  decision: Notice<Day>,
+  changes: [Change<Day>],
+) -> Int {
+  deadline_after_all(tribunal, changes, first_deadline(tribunal, decision))
+}
+
+spec fn first_deadline(tribunal: Tribunal, decision: Notice<Day>) -> Int {
+  tribunal.closures.next_open(clock_end(tribunal, decision, tribunal.time_to_appeal))
+}
+
+spec fn deadline_after_all(tribunal: Tribunal, changes: [Change<Day>], in_force: Int) -> Int {
+  claim result >= min(in_force, past_calendar)
+
+  first = changes.first() else return in_force
+  deadline_after_all(tribunal, changes[1..], deadline_after_one(tribunal, first, in_force))
+}
+
+spec fn deadline_after_one(tribunal: Tribunal, change: Change<Day>, in_force: Int) -> Int {
+  end = match change {
+    :review(outcome) => clock_end(tribunal, outcome, tribunal.time_after_review)
+    :extension_until(day) => day
+    :extension_by(period) => period.last_day(in_force, :day_after, tribunal.closures)
+  }
+
+  tribunal.closures.next_open(max(end, in_force))
+}
+
+spec fn clock_end(tribunal: Tribunal, notice: Notice<Day>, period: Period) -> Int {
+  period.last_day(delivery_day(tribunal, notice), tribunal.day_one, tribunal.closures)
+}
+
+spec fn delivery_day(tribunal: Tribunal, notice: Notice<Day>) -> Int {
+  allowance_end = match notice.method.allowance {
+    some(allowance) => allowance.last_day(notice.sent, :day_after, tribunal.closures)
+    none => notice.sent
+  }
+
+  if notice.method.needs_open_day {
+    tribunal.closures.next_open(allowance_end)
+  } else {
+    allowance_end
+  }
+}
+
+// The counting rules, as the claims state them of each stage that's shown.
 
 pub spec fn Count.follows(self, tribunal: Tribunal) -> Bool {
   changes = @timeline.changes

@@ -121,6 +121,7 @@ fn end_of_open_days(first: Day, amount: Amount, closures: Closures) -> Day {
 
   spec expected = nth_open(closures, first, amount)
   claim if expected <= days.last_day { succeeds and result == expected } else { fails }
+  claim terminates
 
   var day = first, left: Int = amount
   loop {

@@ -1,6 +1,6 @@
 // Counts a case under every version of its dates, and gives the verdict.
 import ./cases { Case, DateId }
-import ./counting { Count }
+import ./counting { Count, final_deadline }
 import ./days { Day }
 import ./tribunal { Tribunal }
 import ./versions { is_combination }
@@ -13,6 +13,13 @@ pub data Trial { dates: List<Day>, count: Count }
 pub data Finding { verdict: Verdict, trials: List<Trial> }
 
 pub fn decide(tribunal: Tribunal, case: Case) -> Finding {
+  // A case gets a verdict unless some version's deadline would be after the calendar's end.
+  claim succeeds == every chosen: [Day] {
+    if is_combination(chosen, case.dates) {
+      deadline_under(tribunal, case, chosen) <= days.last_day
+    }
+  }
+
   // Every version is tried.
   claim if succeeds {
     every chosen: [Day] {
@@ -42,8 +49,23 @@ pub fn decide(tribunal: Tribunal, case: Case) -> Finding {
       == every trial in result.trials { trial.count.timeline.received <= trial.count.deadline }
   }
 
+  // If any version of the dates puts the appeal in time, it isn't called late.
+  claim if succeeds and result.verdict is :late {
+    every chosen: [Day] {
+      if is_combination(chosen, case.dates) {
+        case.timeline(chosen).received > deadline_under(tribunal, case, chosen)
+      }
+    }
+  }
+
   var trials = List<Trial>()
   for dates in versions.combinations(case.dates) {
+    invariant every trial in trials {
+      is_combination(trial.dates, case.dates)
+        and trial.count.timeline == case.timeline(trial.dates)
+        and trial.count.deadline == deadline_under(tribunal, case, trial.dates)
+    }
+
     trials.push(Trial { dates, count: counting.count(tribunal, case.timeline(dates)) })
   }
 
@@ -52,6 +74,13 @@ pub fn decide(tribunal: Tribunal, case: Case) -> Finding {
     some_in_time: trials.any(trial => not trial.count.is_late()),
   )
   Finding { verdict, trials }
+}
+
+spec fn deadline_under(tribunal: Tribunal, case: Case, chosen: [Day]) -> Int {
+  require is_combination(chosen, case.dates)
+
+  timeline = case.timeline(chosen)
+  final_deadline(tribunal, timeline.decision, timeline.changes)
 }
 
 fn Verdict.of(some_late: Bool, some_in_time: Bool) -> Verdict {
