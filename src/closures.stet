@@ -41,6 +41,13 @@ pub spec fn Closures.next_open(self, from: Int) -> Int {
   if Day.of(from) is some(day) and @is_open(day) { from } else { @next_open(from + 1) }
 }
 
+pub proof fn next_open_keeps_order(closures: Closures, sooner: Int, later: Int) {
+  require sooner <= later
+
+  about closures.next_open(sooner), closures.next_open(later)
+  claim closures.next_open(sooner) <= closures.next_open(later)
+}
+
 // Returns the day itself if it's open, and otherwise the next one that is.
 pub fn Closures.first_open(self, from: Day) -> Day {
   claim if succeeds { @is_first_open(result, from) }

@@ -121,6 +121,60 @@ fn deliver(tribunal: Tribunal, notice: Notice<Day>) -> Delivery {
   Delivery { notice, allowance_end, day }
 }
 
+// One more extension or review, at any point in a case, never makes its final deadline earlier.
+pub proof fn no_change_costs_time(
+  tribunal: Tribunal,
+  decision: Notice<Day>,
+  earlier: [Change<Day>],
+  extra: Change<Day>,
+  later: [Change<Day>],
+) {
+  claim final_deadline(tribunal, decision, earlier + later)
+    <= final_deadline(tribunal, decision, earlier + [extra] + later)
+
+  first = first_deadline(tribunal, decision)
+  in_force = deadline_after_all(tribunal, earlier, first)
+  counts_in_turn(tribunal, earlier, later, first)
+  counts_in_turn(tribunal, earlier, [extra] + later, first)
+  prove earlier + [extra] + later == earlier + ([extra] + later)
+  changes_keep_order(tribunal, later, in_force, deadline_after_one(tribunal, extra, in_force))
+}
+
+proof fn counts_in_turn(
+  tribunal: Tribunal,
+  earlier: [Change<Day>],
+  later: [Change<Day>],
+  in_force: Int,
+) {
+  claim deadline_after_all(tribunal, earlier + later, in_force)
+    == deadline_after_all(tribunal, later, deadline_after_all(tribunal, earlier, in_force))
+}
+
+proof fn changes_keep_order(tribunal: Tribunal, changes: [Change<Day>], sooner: Int, later: Int) {
+  require sooner <= later
+  claim deadline_after_all(tribunal, changes, sooner)
+    <= deadline_after_all(tribunal, changes, later)
+
+  if changes.first() is some(first) {
+    change_keeps_order(tribunal, first, sooner, later)
+    changes_keep_order(
+      tribunal,
+      changes[1..],
+      deadline_after_one(tribunal, first, sooner),
+      deadline_after_one(tribunal, first, later),
+    )
+  }
+}
+
+proof fn change_keeps_order(tribunal: Tribunal, change: Change<Day>, sooner: Int, later: Int) {
+  require sooner <= later
+  claim deadline_after_one(tribunal, change, sooner) <= deadline_after_one(tribunal, change, later)
+
+  if change is :extension_by(period) {
+    periods.last_day_keeps_order(period, sooner, later, :day_after, tribunal.closures)
+  }
+}
+
 // The deadline as a value, which is `past_calendar` if it can't be counted.
 
 pub spec fn final_deadline(
@@ -136,7 +190,7 @@ spec fn first_deadline(tribunal: Tribunal, decision: Notice<Day>) -> Int {
 }
 
 spec fn deadline_after_all(tribunal: Tribunal, changes: [Change<Day>], in_force: Int) -> Int {
-  claim result >= min(in_force, past_calendar)
+  claim min(in_force, past_calendar) <= result <= max(in_force, past_calendar)
 
   first = changes.first() else return in_force
   deadline_after_all(tribunal, changes[1..], deadline_after_one(tribunal, first, in_force))

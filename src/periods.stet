@@ -1,6 +1,6 @@
 // Lengths of time such as "30 days", "2 open days" and "1 month", and the day on which each ends.
 import time
-import ./closures { Closures }
+import ./closures { Closures, next_open_keeps_order }
 import ./days { Day, PastCalendar, past_calendar }
 import ./lines { Line }
 import ./python_calendar { Calendar }
@@ -81,16 +81,73 @@ spec fn nth_open(closures: Closures, from: Int, count: Int) -> Int {
 
 spec fn last_of_months(start: Int, amount: Amount, day_one: DayOne) -> Int {
   from = time.date_of_epoch_day(start)
-  number = month_number(from) + amount
-  (year, month) = (number / 12, number % 12 + 1)
-  days_into_month = min(from.day - 1 + day_one.offset, time.month_length(year, month))
-  first_of_month = if year > 9999 {
-    past_calendar + (number - 120_000)
-  } else {
-    time.epoch_day(time.Date { year, month, day: 1 })
-  }
+  month = month_number(from) + amount
+  days_into_month = min(from.day - 1 + day_one.offset, month_length(month))
+  min(month_start(month) - 1 + days_into_month, past_calendar)
+}
 
-  min(first_of_month - 1 + days_into_month, past_calendar)
+spec fn month_length(month: Int) -> Int { time.month_length(month / 12, month % 12 + 1) }
+
+// The first month after the calendar starts on `past_calendar`, and any other after that.
+spec fn month_start(month: Int) -> Int {
+  require month >= 0
+
+  if month >= 120_000 { return past_calendar + 31 * (month - 120_000) }
+  time.epoch_day(time.Date { year: month / 12, month: month % 12 + 1, day: 1 })
+}
+
+// A period that starts later never ends sooner, even where the months have different lengths.
+pub proof fn last_day_keeps_order(
+  period: Period,
+  sooner: Int,
+  later: Int,
+  day_one: DayOne,
+  closures: Closures,
+) {
+  require sooner <= later
+  claim period.last_day(sooner, day_one, closures) <= period.last_day(later, day_one, closures)
+
+  nth_open_keeps_order(closures, sooner + day_one.offset, later + day_one.offset, period.amount)
+  months_keep_order(sooner, later, period.amount, day_one)
+}
+
+proof fn nth_open_keeps_order(closures: Closures, sooner: Int, later: Int, count: Int) {
+  require sooner <= later
+  decreases max(count, 0)
+  claim nth_open(closures, sooner, count) <= nth_open(closures, later, count)
+
+  next_open_keeps_order(closures, sooner, later)
+  if count > 1 {
+    nth_open_keeps_order(
+      closures,
+      closures.next_open(sooner) + 1,
+      closures.next_open(later) + 1,
+      count - 1,
+    )
+  }
+}
+
+proof fn months_keep_order(sooner: Int, later: Int, amount: Amount, day_one: DayOne) {
+  require sooner <= later
+  claim last_of_months(sooner, amount, day_one) <= last_of_months(later, amount, day_one)
+
+  (from, to) = (time.date_of_epoch_day(sooner), time.date_of_epoch_day(later))
+  time.epoch_day_is_monotonic(to, from)
+  prove month_number(from) < month_number(to)
+    or month_number(from) == month_number(to) and from.day <= to.day
+  if month_number(from) < month_number(to) {
+    months_follow(month_number(from) + amount, month_number(to) + amount)
+  }
+}
+
+proof fn months_follow(sooner: Int, later: Int) {
+  require 0 <= sooner < later
+  decreases later - sooner
+  claim month_start(sooner) + month_length(sooner) <= month_start(later)
+
+  prove month_start(sooner) + month_length(sooner) <= month_start(sooner + 1)
+
+  if sooner + 1 < later { months_follow(sooner + 1, later) }
 }
 
 // Returns the period's last day, which may be closed.
