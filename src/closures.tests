@@ -45,7 +45,7 @@ test "a wrong closure is refused with its line" {
 }
 
 test "no closure is lost, however its lines end" {
-  ending = each("\n", "\r\n", "\r")
+  ending = each("\n", "\r\n", "\r", "\x0b", "\x0c", "\u{85}", "\u{2028}", "\u{2029}")
   expect parse("# Easter{ending}2026-04-03: Friday{ending}2026-04-06: Monday").size == 2
   expect parse("2026-04-03{ending}Monday") fails Mistake { line: 2, .. }
 }

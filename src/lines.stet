@@ -12,10 +12,10 @@ pub data Mistake { line: Int?, message: Text }
 
 // Leaves out blank lines and comments.
 pub fn split(text: Str) -> List<Line> {
-  var lines = List<Line>()
+  claim is_split_of(result, with_line_feeds(text).lines())
 
-  // A lone CR ends a line too, or a closure's reason would swallow all the closures below it.
-  plain = text.trim_prefix("\u{feff}").replace("\r\n", "\n").replace("\r", "\n")
+  var lines = List<Line>()
+  plain = with_line_feeds(text)
   for index, written in plain.lines() {
     if written.is_blank() or written.trim().starts_with("#") { continue }
     (key, value) = written.cut(':')
@@ -23,6 +23,36 @@ pub fn split(text: Str) -> List<Line> {
   }
 
   lines
+}
+
+// Says that there's a Line for each row that isn't blank or a comment, in order, and no other.
+spec fn is_split_of(lines: [Line], rows: [Str]) -> Bool {
+  (every line in lines {
+    rows.get(line.number - 1) is some(row) and has_content(row) and line.reads(row)
+  })
+    and (every index, row in rows {
+      if has_content(row) {
+        any line in lines { line.number == index + 1 }
+      }
+    })
+    and every at in 1..lines.size { lines[at - 1].number < lines[at].number }
+}
+
+spec fn has_content(row: Str) -> Bool { not row.is_blank() and row.trim().first() != '#' }
+
+spec fn Line.reads(self, row: Str) -> Bool {
+  colon = row.find_or_end(':')
+  @key == normalized(row[..colon]) and @value == row[min(colon + 1, row.size)..].trim()
+}
+
+// Whatever an editor may show as a line break ends a line. Otherwise a comment, a case's name or a
+// closure's reason would swallow the lines below it.
+const line_breaks: List<Text> = ["\r\n", "\r", "\x0b", "\x0c", "\u{85}", "\u{2028}", "\u{2029}"]
+
+fn with_line_feeds(text: Str) -> Text {
+  var plain: Text = text.trim_prefix("\u{feff}")
+  for ending in line_breaks { plain = plain.replace(ending, "\n") }
+  plain
 }
 
 // Capitals and extra spaces don't matter in the words of the format.
@@ -37,6 +67,9 @@ pub fn Line.date(self, text: Str) -> Day {
 
 // Returns the line that has this key, if there is one. A second one is a mistake.
 pub fn find(lines: [Line], key: Str) -> Line? {
+  claim fails == (lines.count(line => line.key == key) > 1)
+  claim if succeeds { result == lines.first_where(line => line.key == key) }
+
   found = lines.filter(line => line.key == key)
   if found.size > 1 { fail found[1].repeated() }
   found.first()
