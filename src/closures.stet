@@ -74,9 +74,37 @@ pub fn Closures.first_open(self, from: Day) -> Day {
 }
 
 // Reads lines such as "2026-04-03: Good Friday" and "2026-12-24 to 2027-01-01: Winter recess".
-pub fn parse(text: Str) -> List<Closure> { lines.split(text).map(line => parse_closure(line)) }
+pub fn parse(text: Str) -> List<Closure> {
+  claim if succeeds { lists(result, lines.split(text)) }
+
+  // A file is refused only for a line that doesn't name real days in order.
+  claim succeeds == every line in lines.split(text) { is_sound(line) }
+
+  lines.split(text).map(line => parse_closure(line))
+}
+
+// Says that there's a closure for each line, with just the days that it names.
+pub spec fn lists(listed: [Closure], written: [Line]) -> Bool {
+  listed.size == written.size and every at, line in written { listed[at].is_named_by(line.key) }
+}
+
+spec fn Closure.is_named_by(self, key: Str) -> Bool {
+  days.spelled_by(first_date(key)) == @first and days.spelled_by(last_date(key)) == @last
+}
+
+spec fn is_sound(line: Line) -> Bool {
+  days.spelled_by(first_date(line.key)) is some(first)
+    and days.spelled_by(last_date(line.key)) is some(last)
+    and first <= last
+}
+
+spec fn first_date(key: Str) -> [u8] { key.cut_text(" to ").0 }
+spec fn last_date(key: Str) -> [u8] { key.cut_text(" to ").1 else key }
 
 fn parse_closure(line: Line) -> Closure {
+  claim succeeds == is_sound(line)
+  claim if succeeds { result.is_named_by(line.key) }
+
   (from, to) = line.key.cut_text(" to ")
   first = line.date(from)
   last = line.date(to else from)

@@ -29,15 +29,22 @@ pub fn weekday(day: Day) -> Weekday { Weekday.all[(day + 3).floor_mod(7)] }
 
 // Reads YYYY-MM-DD. Returns none for any other form, or if Python's calendar has no such date.
 pub fn parse(text: Str) -> Day? {
-  [year, month, day] = text.split('-').list() else return none
-  if year.size != 4 or month.size != 2 or day.size != 2 { return none }
+  claim result == spelled_by(text)
+
+  if text.size != 10 or text[4] != '-' or text[7] != '-' { return none }
 
   date = try Calendar.validate(
-    try year.parse_digits(10),
-    try month.parse_digits(10),
-    try day.parse_digits(10),
+    try text.bytes[..4].parse_digits(10),
+    try text.bytes[5..7].parse_digits(10),
+    try text.bytes[8..].parse_digits(10),
   )
   date.day_number()
+}
+
+// The day that the text spells as YYYY-MM-DD, by Stet's own calendar.
+pub spec fn spelled_by(text: [u8]) -> Day? {
+  date = try time.parsed_date(text)
+  if date.year >= 1 { date.day_number() } else { none }
 }
 
 // Writes a day as in "Mon 2026-03-02".
