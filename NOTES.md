@@ -37,5 +37,8 @@
 - A case is refused if any version's count runs past the year 9999.
 - Rules that close every day of the week are refused, and so is a file with no cases. The list of
   closures may be empty.
+- A line ends at LF, CR, a vertical tab, a form feed or any of Unicode's line separators.
+- A closure is refused if its reason begins with `to DATE` or has `DATE:` in it, since those days
+  wouldn't be counted as closed.
 - Capitals and extra spaces don't matter in keys, periods and the rules' other words. An allowance of
   `0 days` means `same day`.

@@ -47,6 +47,9 @@ pub spec fn spelled_by(text: [u8]) -> Day? {
   if date.year >= 1 { date.day_number() } else { none }
 }
 
+// For noticing a date in free text, where it wouldn't be counted.
+pub fn looks_like_date(text: Str) -> Bool { time.Date.parse(text) is not none }
+
 // Writes a day as in "Mon 2026-03-02".
 pub fn show(day: Day) -> Text {
   "{weekday(day).title.first_bytes(3)} {time.Date.from_day_number(day)}"
