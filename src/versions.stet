@@ -5,25 +5,33 @@ import ./lines { Line }
 // The sources are what the version rests on, such as a postmark.
 pub data Version { day: Day, sources: List<Text> = [] }
 
-// No two versions have the same day.
 pub type Versions = List<Version> where it.size > 0
-pub data RecordedDate { event: Text, line: Int, versions: Versions }
+
+pub type RecordedDate {
+  pub readonly event: Text,
+  pub readonly line: Int,
+  pub readonly versions: Versions,
+}
+  claim @versions.all_distinct(version => version.day)
 
 pub fn RecordedDate.is_disputed(self) -> Bool { @versions.size > 1 }
 
 // Reads a value such as "2026-03-02 (the revenue's log) or 2026-03-05 (postmark)".
 pub fn parse(line: Line) -> RecordedDate {
+  claim if succeeds { result.records(line) }
+
   var versions = List<Version>(), rest = line.value[..]
+  spec var done: [Day] = []
   loop {
+    invariant days_in(line.value) == done + days_in(rest)
+    invariant versions.all_distinct(version => version.day) and has_just(versions, done)
+
     (date, after_date) = first_word(rest)
     day = line.date(date)
     (source, after_source) = first_source(line, after_date)
-    if not versions.any(version => version.day == day) { versions.push(Version { day }) }
-    if not source.is_empty()
-        and edit versions.first_where(version => version.day == day) is some(found) {
-      found.sources.push(source)
-    }
-
+    add_version(edit versions, day, source)
+    spec done += [day]
+    prove days_in(rest) == [day] + days_in(after_source)
     if after_source.is_empty() {
       return RecordedDate { event: line.key, line: line.number, versions }
     }
@@ -33,25 +41,84 @@ pub fn parse(line: Line) -> RecordedDate {
       fail line.mistake("expected \"or\" before \"{after_source}\"")
     }
 
+    proof passes_over(after_source, 2)
     rest = after_word
   }
+}
+
+fn add_version(edit versions: List<Version>, day: Day, source: Str) {
+  if not versions.any(version => version.day == day) { versions.push(Version { day }) }
+  if not source.is_empty()
+      and edit versions.first_where(version => version.day == day) is some(found) {
+    found.sources.push(source)
+  }
+}
+
+// Says that the versions are just the dates that the line has outside parentheses.
+pub spec fn RecordedDate.records(self, line: Line) -> Bool {
+  @event == line.key and @line == line.number and has_just(@versions, days_in(line.value))
+}
+
+spec fn has_just(versions: [Version], written: [Day]) -> Bool {
+  (every version in versions { written.has(version.day) }) and every day in written {
+    any version in versions { version.day == day }
+  }
+}
+
+// Finds each date outside parentheses, whatever is between them. It knows nothing else of the form.
+spec fn days_in(text: [u8]) -> [Day] {
+  decreases text.size
+
+  if text.size == 0 { return [] }
+  if text[0] == '(' {
+    return days_in(text[min(text.find_or_end(')') + 1, text.size)..])
+  }
+
+  if text.size >= 10 and days.spelled_by(text[..10]) is some(day) {
+    return [day] + days_in(text[10..])
+  }
+
+  days_in(text[1..])
+}
+
+// Spaces and letters hide no date.
+proof fn passes_over(text: [u8], count: Int) {
+  require 0 <= count <= text.size
+  require every at in 0..count { text[at] != '(' and text[at] is not '0'..='9' }
+  decreases count
+  claim days_in(text) == days_in(text[count..])
+
+  if count > 0 { passes_over(text[1..], count - 1) }
+}
+
+fn skip_spaces(text: Str) -> Str {
+  claim days_in(result) == days_in(text)
+
+  rest = text.trim_start()
+  proof passes_over(text, text.size - rest.size)
+  rest
 }
 
 const word_ends = ascii_set(" \t(")
 
 // Returns the word, and what follows it.
 fn first_word(text: Str) -> (Str, Str) {
+  claim result.0.size <= text.size and result.0 == text.bytes[..result.0.size]
+  claim days_in(result.1) == days_in(text.bytes[result.0.size..])
+
   end = text.find_in(word_ends) else text.size
-  (text[..end], text[end..].trim())
+  (text[..end], skip_spaces(text[end..]))
 }
 
 // Returns what's in parentheses at the start of the text, if anything is, and what follows it.
 fn first_source(line: Line, text: Str) -> (Str, Str) {
+  claim if succeeds { days_in(result.1) == days_in(text) }
+
   inside = text.strip_prefix("(") else return ("", text)
   (source, rest) = inside.cut(')')
 
   // Without this test, a forgotten ")" would hide the next version inside this one's source.
-  if rest is some(after) and not source.has('(') { return (source.trim(), after.trim()) }
+  if rest is some(after) and not source.has('(') { return (source.trim(), skip_spaces(after)) }
   fail line.mistake(`each "(" needs a ")" before the next "("`)
 }
 
