@@ -118,8 +118,31 @@ fn first_source(line: Line, text: Str) -> (Str, Str) {
   (source, rest) = inside.cut(')')
 
   // Without this test, a forgotten ")" would hide the next version inside this one's source.
-  if rest is some(after) and not source.has('(') { return (source.trim(), skip_spaces(after)) }
+  if rest is some(after) and not source.has('(') {
+    if hides_version(source) {
+      fail line.mistake("another version goes outside the parentheses")
+    }
+
+    return (source.trim(), skip_spaces(after))
+  }
+
   fail line.mistake(`each "(" needs a ")" before the next "("`)
+}
+
+const source_separators = ascii_set(" \t,;:")
+
+// Says that a source has "or DATE" in it.
+fn hides_version(source: Str) -> Bool {
+  var previous: Str = ""
+  for word in source.split_in(source_separators) {
+    if previous.equals_no_case_ascii("or") and days.looks_like_date(word.first_bytes(10)) {
+      return true
+    }
+
+    if not word.is_empty() { previous = word }
+  }
+
+  false
 }
 
 // Says that `chosen` has one recorded version of each date, in order.

@@ -40,6 +40,20 @@ test "no version is skipped because it can't be read" {
   expect recorded(value) fails Mistake { line: 4, .. }
 }
 
+test "a version can't be lost in a source" {
+  value =
+    each("2026-03-02 (or 2026-03-10)", "2026-03-01 or 2026-03-02 (log,OR  2026-03-10, postmark)")
+  expect recorded(value) fails Mistake {
+    line: 4,
+    message: "another version goes outside the parentheses",
+  }
+}
+
+test "a source may mention a date" {
+  expect recorded("2026-03-02 (note or letter of 2026-03-10)").versions
+    == [Version { day: on("2026-03-02"), sources: ["note or letter of 2026-03-10"] }]
+}
+
 test "each version of one date meets each version of the others" {
   dates = [
     recorded("1970-01-02 or 1970-01-03"),
