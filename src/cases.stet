@@ -72,26 +72,90 @@ spec fn is_same_notice(recorded: Notice<DateId>, notice: Notice<Day>, chosen: [D
 
 // Splits a file at each "case:" line.
 pub fn split(text: Str) -> List<Entry> {
-  var entries = List<Entry>(), name_counts = Map<Text, Int>()
-  for line in lines.split(text) {
-    if line.key == "case" {
-      name_counts.increment(line.value)
-      entries.push(Entry { heading: line })
-    } else {
-      edit entry = entries.last() else fail line.mistake(`a case begins with "case: NAME"`)
-      entry.body.push(line)
+  spec written = lines.split(text)
+  claim succeeds == (written.first()?.key == "case")
+
+  // Each line goes to the case that it's written under.
+  claim if succeeds {
+    lines_of(result) == written and every entry in result { entry.is_one_case() }
+  }
+
+  claim if succeeds {
+    every entry in result {
+      entry.is_name_shared == (count_named(result, entry.heading.value) > 1)
     }
   }
 
+  var entries = group(lines.split(text))
   if entries.is_empty() { fail Mistake { line: none, message: "there are no cases" } }
-  for edit entry in entries {
-    entry.is_name_shared = name_counts.get(entry.heading.value) != 1
+  mark_shared_names(edit entries)
+  entries
+}
+
+fn group(take written: List<Line>) -> List<Entry> {
+  spec all = old written
+  claim succeeds == (all.size == 0 or all[0].key == "case")
+  claim if succeeds {
+    lines_of(result) == all and every entry in result { entry.is_one_case() }
+  }
+
+  var entries = List<Entry>()
+  for at, line in take written {
+    invariant lines_of(entries) == all[..at] and every entry in entries { entry.is_one_case() }
+    invariant if at == 0 {
+      entries.is_empty()
+    } else {
+      all[0].key == "case" and not entries.is_empty()
+    }
+
+    if line.key == "case" {
+      entries.push(Entry { heading: line })
+    } else {
+      var entry = entries.pop() else fail line.mistake(`a case begins with "case: NAME"`)
+      entry.body.push(line)
+      entries.push(entry)
+    }
   }
 
   entries
 }
 
+fn mark_shared_names(edit entries: List<Entry>) {
+  claim entries == (old entries).map(entry => Entry {
+    ..entry,
+    is_name_shared: count_named(old entries, entry.heading.value) > 1,
+  })
+
+  var name_counts = Map<Text, Int>()
+  for at, entry in entries {
+    invariant every name: Text {
+      (name_counts.get(name) else 0) == count_named(entries[..at], name)
+    }
+
+    name_counts.increment(entry.heading.value)
+  }
+
+  for edit entry in entries {
+    entry.is_name_shared = name_counts.get(entry.heading.value) != 1
+  }
+}
+
+spec fn lines_of(entries: [Entry]) -> [Line] {
+  entries.flat_map(entry => [entry.heading] + entry.body)
+}
+
+spec fn Entry.is_one_case(self) -> Bool {
+  @heading.key == "case" and every line in @body { line.key != "case" }
+}
+
+spec fn count_named(entries: [Entry], name: Str) -> Int {
+  entries.count(entry => entry.heading.value == name)
+}
+
 pub fn Entry.parse(self, methods: [Method]) -> Case {
+  claim if succeeds { result.records(self, methods) }
+  claim if @is_name_shared { fails }
+
   if @heading.value.is_empty() { fail @heading.mistake("the case has no name") }
 
   // They might be two versions of one appeal, and then neither could be called late by itself.
@@ -99,7 +163,16 @@ pub fn Entry.parse(self, methods: [Method]) -> Case {
 
   var dates = List<RecordedDate>(), changes = List<Change<DateId>>()
   var decision: Notice<DateId>? = none, received: DateId? = none
-  for line in @body {
+  for at, line in @body {
+    invariant @body[..at].count(above => is_decision(above)) == Int(decision is not none)
+    invariant @body[..at].count(above => above.key == "appeal received")
+      == Int(received is not none)
+    invariant @body[..at].count(above => has_date(above)) == dates.size
+    invariant @body[..at].count(above => is_change(above)) == changes.size
+    invariant every done in 0..at {
+      is_recorded(@body, done, methods, dates, decision, changes, received)
+    }
+
     if line.key.strip_prefix("decision sent by ") is some(method) {
       if decision is not none { fail line.mistake("the case already has a decision") }
       decision = Notice {
@@ -135,6 +208,63 @@ pub fn Entry.parse(self, methods: [Method]) -> Case {
     },
   }
 }
+
+// Says that each of the entry's lines is an event of the case, in order, and that it has no others.
+pub spec fn Case.records(self, entry: Entry, methods: [Method]) -> Bool {
+  body = entry.body
+  @name == entry.heading.value
+    and body.count(line => is_decision(line)) == 1
+    and body.count(line => line.key == "appeal received") == 1
+    and body.count(line => has_date(line)) == @dates.size
+    and body.count(line => is_change(line)) == @events.changes.size
+    and every at in 0..body.size {
+      is_recorded(body, at, methods, @dates, @events.decision, @events.changes, @events.received)
+    }
+}
+
+spec fn is_recorded(
+  body: [Line],
+  at: Int,
+  methods: [Method],
+  dates: [RecordedDate],
+  decision: Notice<DateId>?,
+  changes: [Change<DateId>],
+  received: DateId?,
+) -> Bool {
+  require 0 <= at < body.size
+
+  line = body[at]
+  id = body[..at].count(above => has_date(above))
+  change = changes.get(body[..at].count(above => is_change(above)))
+  if has_date(line) and not (dates.get(id) is some(date) and date.records(line)) { return false }
+
+  match line.key {
+    "appeal received" => received is some(found) and found == id
+    "extension until" => change is some(:extension_until(found)) and found == id
+    "extension by" => change is some(:extension_by(period)) and period.is_written_as(line.value)
+    else => if is_change(line) {
+      change is some(:review(notice)) and is_notice(notice, id, line, "review outcome", methods)
+    } else {
+      decision is some(notice) and is_notice(notice, id, line, "decision", methods)
+    }
+  }
+}
+
+spec fn is_notice(
+  notice: Notice<DateId>,
+  id: Int,
+  line: Line,
+  event: Str,
+  methods: [Method],
+) -> Bool {
+  notice.sent == id
+    and methods.has(notice.method)
+    and line.key == event + " sent by " + notice.method.name
+}
+
+spec fn is_decision(line: Line) -> Bool { line.key.starts_with("decision sent by ") }
+spec fn is_change(line: Line) -> Bool { not is_decision(line) and line.key != "appeal received" }
+spec fn has_date(line: Line) -> Bool { line.key != "extension by" }
 
 fn record(edit dates: List<RecordedDate>, line: Line) -> DateId {
   dates.push(versions.parse(line))

@@ -225,8 +225,15 @@ pub fn Period.show(self) -> Text { @amount.with_noun(@unit.noun) }
 
 // Reads a period that's written on this line.
 pub fn parse(line: Line, text: Str) -> Period {
+  claim if succeeds { result.is_written_as(text) }
+
   from_words(lines.normalized(text))
     else fail line.mistake("\"{text}\" isn't a period of 1 or more days, open days or months")
+}
+
+pub spec fn Period.is_written_as(self, text: Str) -> Bool {
+  (digits, some(noun)) = lines.normalized(text).cut(' ') else return false
+  digits.parse_digits(10) == @amount and (noun == @unit.noun or noun == @unit.noun + "s")
 }
 
 fn from_words(words: Str) -> Period? {
