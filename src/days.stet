@@ -25,7 +25,11 @@ pub table Weekday | title: Str {
 }
 
 // Day 0 was a Thursday.
-pub fn weekday(day: Day) -> Weekday { Weekday.all[(day + 3).floor_mod(7)] }
+pub fn weekday(day: Day) -> Weekday {
+  claim Int(result) + 1 == time.Date.from_day_number(day).weekday()
+
+  Weekday.all[(day + 3).floor_mod(7)]
+}
 
 // Reads YYYY-MM-DD. Returns none for any other form, or if Python's calendar has no such date.
 pub fn parse(text: Str) -> Day? {

@@ -69,6 +69,11 @@ pub fn Line.date(self, text: Str) -> Day {
 pub fn find(lines: [Line], key: Str) -> Line? {
   claim fails == (lines.count(line => line.key == key) > 1)
   claim if succeeds { result == lines.first_where(line => line.key == key) }
+  claim if succeeds {
+    every line in lines {
+      if line.key == key { result == line }
+    }
+  }
 
   found = lines.filter(line => line.key == key)
   if found.size > 1 { fail found[1].repeated() }

@@ -23,10 +23,19 @@ const method_prefix = "delivery by "
 const other_keys: List<Text> = ["time to appeal", "time after review", "day one", "closed on"]
 
 pub fn parse(text: Str, take listed: List<Closure>) -> Tribunal {
+  claim if succeeds {
+    result.closures.listed == old listed and result.is_stated_by(lines.split(text))
+  }
+
   rules = lines.split(text)
   methods = parse_methods(rules)
   if rules.first_where(line => not is_rule(line.key)) is some(line) {
     fail line.mistake("\"{line.key}\" isn't a rule")
+  }
+
+  prove every line in rules {
+    line.key.starts_with(method_prefix)
+      or line.key is "time to appeal" | "time after review" | "day one" | "closed on"
   }
 
   if methods.is_empty() { fail missing("delivery by METHOD") }
@@ -42,9 +51,72 @@ pub fn parse(text: Str, take listed: List<Closure>) -> Tribunal {
   }
 }
 
+// Says that each line is a rule that the tribunal follows, and that none of its rules is a guess.
+pub spec fn Tribunal.is_stated_by(self, rules: [Line]) -> Bool {
+  (every line in rules { @follows(line) })
+    and has_key(rules, "time to appeal")
+    and has_key(rules, "day one")
+    and has_key(rules, "closed on")
+    and (has_key(rules, "time after review") or @time_after_review == @time_to_appeal)
+    and are_stated_by(@methods, rules)
+}
+
+spec fn Tribunal.follows(self, line: Line) -> Bool {
+  match line.key {
+    "time to appeal" => @time_to_appeal.is_written_as(line.value)
+    "time after review" => @time_after_review.is_written_as(line.value)
+    "day one" => lines.normalized(line.value) == match @day_one {
+      :day_after => "the day after delivery"
+      :same_day => "the day of delivery"
+    }
+    "closed on" => are_named_by(@closures.weekdays, line.value)
+    else => any method in @methods { method.is_stated_by(line) }
+  }
+}
+
+spec fn has_key(rules: [Line], key: Str) -> Bool {
+  any line in rules { line.key == key }
+}
+
+spec fn are_named_by(weekdays: [Weekday], value: Str) -> Bool {
+  opaque
+  if lines.normalized(value) == "none" { return weekdays.size == 0 }
+  names = value.parts(',')
+  weekdays.size == names.size
+    and every at, name in names { lines.normalized(name) == weekdays[at].name }
+}
+
+spec fn are_stated_by(methods: [Method], rules: [Line]) -> Bool {
+  methods.all_distinct(method => method.name) and every method in methods {
+    any line in rules { method.is_stated_by(line) }
+  }
+}
+
+spec fn Method.is_stated_by(self, line: Line) -> Bool {
+  opaque
+  value = lines.normalized(line.value)
+  length = value.trim_suffix(", or the next open day")
+  is_allowed_for = match @allowance {
+    some(period) => period.is_written_as(length)
+    none => length == "same day" or length == "0 days"
+  }
+
+  line.key == "delivery by " + @name
+    and is_allowed_for
+    and @needs_open_day == value.ends_with(", or the next open day")
+}
+
 fn is_rule(key: Text) -> Bool { key.starts_with(method_prefix) or other_keys.has(key) }
 
-fn required(rules: [Line], key: Str) -> Line { lines.find(rules, key) else fail missing(key) }
+fn required(rules: [Line], key: Str) -> Line {
+  claim if succeeds {
+    has_key(rules, key) and every line in rules {
+      if line.key == key { line == result }
+    }
+  }
+
+  lines.find(rules, key) else fail missing(key)
+}
 
 fn missing(key: Str) -> Mistake { Mistake { line: none, message: "there's no \"{key}\" line" } }
 
@@ -57,6 +129,8 @@ fn parse_day_one(line: Line) -> DayOne {
 }
 
 fn parse_weekdays(line: Line) -> List<Weekday> {
+  claim if succeeds { are_named_by(result, line.value) }
+
   if lines.normalized(line.value) == "none" { return [] }
 
   weekdays = line.value.split(',').map(name => {
@@ -72,6 +146,15 @@ fn parse_weekdays(line: Line) -> List<Weekday> {
 }
 
 fn parse_methods(rules: [Line]) -> List<Method> {
+  claim if succeeds { are_stated_by(result, rules) }
+  claim if succeeds {
+    every line in rules {
+      if line.key.starts_with(method_prefix) {
+        any method in result { method.is_stated_by(line) }
+      }
+    }
+  }
+
   var methods = List<Method>()
   for line in rules {
     name = line.key.strip_prefix(method_prefix) else continue
