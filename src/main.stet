@@ -36,6 +36,13 @@ fn load<T: Owned>(file: cli.File, parse: fn(Str) -> T fails Mistake) -> T {
 }
 
 fn decide(rules: Tribunal, entry: Entry) -> Text {
+  // What's reported is the finding on this entry's own case.
+  claim before verdicts.decide(applied, case) {
+    applied == rules and case.records(entry, rules.methods)
+  }
+
+  claim before report.write(_, case, finding) { verdicts.decide(_, case) returned finding }
+
   case = entry.parse(rules.methods)
   finding = verdicts.decide(rules, case) catch PastCalendar(_) {
     fail entry.heading.mistake("the counting runs past the year 9999")
@@ -45,6 +52,13 @@ fn decide(rules: Tribunal, entry: Entry) -> Text {
 }
 
 fn run(options: Options) -> u8 {
+  // Each case is decided under the rules and the closures that were read.
+  claim before decide(applied, entry) {
+    tribunal.parse returned applied
+      and (any closures.parse(_) returned listed { applied.closures.listed == listed })
+      and any cases.split(_) returned entries { entries.has(entry) }
+  }
+
   listed = load(options.closures, text => closures.parse(text))
   rules = load(options.rules, text => tribunal.parse(text, listed))
   entries = load(options.cases, text => cases.split(text))

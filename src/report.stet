@@ -21,6 +21,8 @@ table outcome(verdict: Verdict) -> Str {
 }
 
 pub fn write(tribunal: Tribunal, case: Case, finding: Finding) -> Text {
+  claim result.starts_with(indented(0, "Case {case.name}: {headline(finding.verdict)}"))
+
   var report = ""
   add_line(edit report, 0, "Case {case.name}: {headline(finding.verdict)}")
   for caution in cautions.find(tribunal.closures, finding) { add_line(edit report, 1, caution) }
@@ -94,6 +96,8 @@ fn describe(version: Version) -> Text {
 }
 
 // Names come from the input, and a control character in one could overwrite a verdict on screen.
-fn add_line(edit report: Text, depth: Int, line: Str) {
-  report.add("{"  ".repeat(depth)}{printf.replace_control_chars(line)}\n")
+fn add_line(edit report: Text, depth: Int, line: Str) { report.add(indented(depth, line)) }
+
+fn indented(depth: Int, line: Str) -> Text {
+  "{"  ".repeat(depth)}{printf.replace_control_chars(line)}\n"
 }
