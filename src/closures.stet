@@ -64,12 +64,7 @@ pub fn Closures.first_open(self, from: Day) -> Day {
   claim terminates
 
   var day = from
-  while not @is_open(day) {
-    invariant @next_open(day) == @next_open(from)
-
-    day = days.add(day, 1)
-  }
-
+  while not @is_open(day) { day = days.add(day, 1) }
   day
 }
 

@@ -132,11 +132,11 @@ pub proof fn no_change_costs_time(
   claim final_deadline(tribunal, decision, earlier + later)
     <= final_deadline(tribunal, decision, earlier + [extra] + later)
 
+  // Both counts reach the same deadline before the extra change, which can only put it off. From
+  // there, the later changes keep the two in order.
   first = first_deadline(tribunal, decision)
   in_force = deadline_after_all(tribunal, earlier, first)
-  counts_in_turn(tribunal, earlier, later, first)
   counts_in_turn(tribunal, earlier, [extra] + later, first)
-  prove earlier + [extra] + later == earlier + ([extra] + later)
   changes_keep_order(tribunal, later, in_force, deadline_after_one(tribunal, extra, in_force))
 }
 

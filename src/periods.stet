@@ -116,7 +116,6 @@ proof fn nth_open_keeps_order(closures: Closures, sooner: Int, later: Int, count
   decreases max(count, 0)
   claim nth_open(closures, sooner, count) <= nth_open(closures, later, count)
 
-  next_open_keeps_order(closures, sooner, later)
   if count > 1 {
     nth_open_keeps_order(
       closures,
@@ -132,9 +131,6 @@ proof fn months_keep_order(sooner: Int, later: Int, amount: Amount, day_one: Day
   claim last_of_months(sooner, amount, day_one) <= last_of_months(later, amount, day_one)
 
   (from, to) = (time.date_of_epoch_day(sooner), time.date_of_epoch_day(later))
-  time.epoch_day_is_monotonic(to, from)
-  prove month_number(from) < month_number(to)
-    or month_number(from) == month_number(to) and from.day <= to.day
   if month_number(from) < month_number(to) {
     months_follow(month_number(from) + amount, month_number(to) + amount)
   }

@@ -60,6 +60,7 @@ pub fn decide(tribunal: Tribunal, case: Case) -> Finding {
 
   var trials = List<Trial>()
   for dates in versions.combinations(case.dates) {
+    // Each trial so far has the timeline and the deadline of its own version.
     invariant every trial in trials {
       is_combination(trial.dates, case.dates)
         and trial.count.timeline == case.timeline(trial.dates)

@@ -163,6 +163,8 @@ pub fn combinations(dates: [RecordedDate]) -> List<List<Day>> {
   var found: List<List<Day>> = [[]]
   for at, date in dates {
     invariant every chosen in found { is_combination(chosen, dates[..at]) }
+
+    // No combination of the dates so far is missing.
     invariant every chosen: [Day] {
       if is_combination(chosen, dates[..at]) { found.has(chosen) }
     }
