@@ -405,11 +405,44 @@ fn World.report_lines(self) -> List<Text> {
   lines
 }
 
-test "the command prints just what the model does" (world: World) with scenarios {
+fn expect_model_report(world: World) {
   (rules, closures, cases) = (world.rules_file(), world.closures_file(), world.cases_file())
   files = [("rules", rules.bytes), ("closures", closures.bytes), ("cases", cases.bytes)]
   scenarios.run(main.main, autostart: false, files: files, () => {
     expect run_command("rules closures cases")
       == CommandResult { stdout: world.report_lines().join("\n") + "\n" }
+  })
+}
+
+test "the command prints just what the model does" (world: World) with scenarios {
+  expect_model_report(world)
+}
+
+fn dispute(first: Offset, second: Offset) -> Accounts {
+  [Account { offset: first, source: :log }, Account { offset: second, source: none }]
+}
+
+// Few generated cases have this many disputes. As the appeal gets later, they matter in turn.
+test "the right ones of five disputes are said to matter" with scenarios {
+  arrival = each(10..45)
+  expect_model_report(World {
+    to_appeal: :days(10),
+    after_review: :open_days(5),
+    counts_delivery_day: false,
+    allowances: [
+      Allowance { length: :open_days(2), moves: false },
+      Allowance { length: none, moves: false },
+      Allowance { length: :days(3), moves: true },
+    ],
+    closed_weekdays: [6, 7],
+    holidays: [Holiday { offset: 20, more_days: 2 }],
+    decision: Sending { route: :post, accounts: dispute(0, 6) },
+    happenings: [
+      :until(dispute(28, 13)),
+      :review(Sending { route: :courier, accounts: dispute(3, 23) }),
+      :until(dispute(8, 41)),
+    ],
+    received: dispute(arrival, arrival + 1),
+    arrives_near_deadline: false,
   })
 }
