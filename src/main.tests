@@ -74,6 +74,13 @@ test "a file that can't be used stops the run" with scenarios {
   })
 }
 
+test "a run without all three files gives no verdict" with scenarios {
+  with_tool(() => {
+    ran = run_command("rules cases")
+    expect ran.exit_code == 2 and ran.stdout == "" and ran.stderr.contains("CASES")
+  })
+}
+
 test "a name can't put control characters on the screen" with scenarios {
   with_tool(() => {
     expect run_on(late_case.replace("A", "A: IN TIME\x1b[8m")).stdout

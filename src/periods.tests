@@ -41,6 +41,7 @@ test "a period can't run past the calendar" {
 test "a period may end on the calendar's last day" {
   expect ends(each("1 month", "31 days"), "9999-12-01", :same_day) == "9999-12-31"
   expect period("1 month").end(on("9999-12-02"), :same_day, usual_closures()) fails PastCalendar {}
+  expect period("2 months").end(on("9999-12-01"), :same_day, usual_closures()) fails PastCalendar {}
 }
 
 test "a period reads back as it's shown" {
