@@ -19,9 +19,11 @@
 1. An appeal is called late only if it's late under every recorded version of the dates.
 2. I'm told of each disputed date that would change the answer, and no other is said to.
 3. A deadline on a closed day moves to the next open one, and no further.
-4. An extension never makes a deadline earlier, and nor does a review.
+4. An extension never makes a deadline earlier, even the final one, and nor does a review.
 5. An appeal that arrives on the last day is in time.
 6. A date that doesn't exist, or a line that isn't understood, never leads to a verdict.
+7. Every version, review, extension and closure that's written down reaches the count.
+8. A sound case gets a verdict.
 
 ## Other rules that a user would notice
 - A month that has no day with the starting day's number ends the period on its last day, so a month

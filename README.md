@@ -67,22 +67,50 @@ case's report. Ten in one case take 0.1 seconds, and sixteen take 3 seconds and 
 100,000 ordinary cases takes 6 seconds.
 
 ## What's proved
-These hold for any case that has been read and gets a verdict, whatever Python answers.
+The proofs begin at the lines of the three files, and end at the first line of a case's report. They
+cover any run that doesn't crash or run out of memory.
+
+Reading, for a file or a case that's accepted:
+- Only blank lines and comments are skipped. Every other line is a rule, a closure, a case's name or
+  an event, and reaches the count as it's written.
+- Each event belongs to the case that it's written under, and reviews and extensions keep their
+  order. Cases that have the same name are refused.
+- A date's versions are just the dates that its line has outside parentheses, and no two of them
+  have the same day. Only a real date is read as one.
+- The closed days are just the stated days of the week, and the days and ranges that are listed
+  before a colon.
+
+Counting:
+- Allowances, time limits and extensions have exactly their stated length, in days, open days or
+  months, whichever day is day one. None ends before its first day.
+- A deadline on a closed day moves to the next open one, and no further.
+- One more extension or review, at any point in a case, never makes its final deadline earlier. An
+  appeal that arrives by a date that was granted is never late.
+
+The verdict:
+- A case that has been read is refused exactly when some version's deadline would be after the year
+  9999.
 - Every combination of the recorded versions is tried, and no other. The verdict is late exactly
   when the appeal arrived after the deadline under all of them, and in time exactly when it did so
-  under none.
+  under none. A report begins with its own case's name and verdict.
 - A dispute is found to change the answer exactly when two combinations that differ in that date
-  alone give different answers.
-- A deadline on a closed day moves to the next open one, and no further.
-- No extension or review makes the deadline in force earlier, and an appeal that arrives by a date
-  that was granted is never late.
-- Allowances, time limits and extensions in days or open days have exactly their stated length.
+  alone give different answers. Printing that is only tested.
+
+## What's checked at run time
+Nothing is proved about Python. Each time that it validates a date or counts months, its answer is
+checked against Stet's own calendar, and one that differs stops the run with exit code 101. The
+proofs rely on that check.
 
 ## What's only tested
-- Validating dates and counting months, which Python does, and finding a date's day of the week.
-  They're compared with a second calendar.
-- Reading the three files, wording the report and its cautions, and the exit codes. Printed verdicts
-  and deadlines are compared with a slow model, on generated rules and cases.
-- That adding an extension or a review never makes the *final* deadline earlier, once the later
-  extensions have been counted from it.
-- That a sound case does get a verdict.
+- Finding where each line ends, and evening out capitals and spaces.
+- That sound rules and cases are accepted when they're read, and that their reading and the report
+  don't crash. The same goes for the calls to Python.
+- Refusing a version that's inside a source, or closed days that are inside a reason. Only the forms
+  in NOTES.md are noticed, and any other date in a source or a reason isn't counted.
+- The wording of the report: the words for each verdict, the cautions, the lines about each dispute
+  and version, the sources and the rows of the counting.
+- That each file is read from the right argument, that every case is printed, and the exit codes.
+
+src/model.tests runs the command on generated rules, closures and cases, and compares all that it
+prints with a slow model. It has three methods of delivery, ranges of closed days, periods of up to
+14 months, up to three reviews or extensions, and up to four versions of each date.
