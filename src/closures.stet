@@ -78,13 +78,19 @@ pub fn parse(text: Str) -> List<Closure> {
   lines.split(text).map(line => parse_closure(line))
 }
 
-// Says that there's a closure for each line, with just the days that it names.
+// Says that there's a closure for each line, with just the days that it names anywhere.
 pub spec fn lists(listed: [Closure], written: [Line]) -> Bool {
-  listed.size == written.size and every at, line in written { listed[at].is_named_by(line.key) }
+  listed.size == written.size and every at, line in written { listed[at].is_named_by(line) }
 }
 
-spec fn Closure.is_named_by(self, key: Str) -> Bool {
-  days.spelled_by(first_date(key)) == @first and days.spelled_by(last_date(key)) == @last
+spec fn Closure.is_named_by(self, line: Line) -> Bool {
+  days.spelled_by(first_date(line.key)) == @first
+    and days.spelled_by(last_date(line.key)) == @last
+    and has_only_days_between(line.value, @first, @last)
+}
+
+spec fn has_only_days_between(text: Str, first: Day, last: Day) -> Bool {
+  every date in days.dates_in(text) { days.spelled_by(date) is some(day) and first <= day <= last }
 }
 
 spec fn is_sound(line: Line) -> Bool {
@@ -99,7 +105,7 @@ spec fn last_date(key: Str) -> [u8] { key.cut_text(" to ").1 else key }
 
 fn parse_closure(line: Line) -> Closure {
   claim succeeds == is_sound(line)
-  claim if succeeds { result.is_named_by(line.key) }
+  claim if succeeds { result.is_named_by(line) }
 
   (from, to) = line.key.cut_text(" to ")
   first = line.date(from)

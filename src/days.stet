@@ -51,6 +51,13 @@ pub spec fn spelled_by(text: [u8]) -> Day? {
   if date.year >= 1 { date.day_number() } else { none }
 }
 
+// Everything in the text that has the form YYYY-MM-DD, real or not, whatever is around it.
+pub spec fn dates_in(text: [u8]) -> [[u8]] {
+  range_list(0, text.size - 9).map(at => text[at..at + 10]).filter(part => every at, byte in part {
+    if at is 4 | 7 { byte == '-' } else { byte is '0'..='9' }
+  })
+}
+
 // For noticing a date in free text, where it wouldn't be counted.
 pub fn looks_like_date(text: Str) -> Bool { time.Date.parse(text) is not none }
 

@@ -54,9 +54,15 @@ fn add_version(edit versions: List<Version>, day: Day, source: Str) {
   }
 }
 
-// Says that the versions are just the dates that the line has outside parentheses.
+// Says that the versions are just the dates that the line has outside parentheses, and that it has
+// no other date anywhere.
 pub spec fn RecordedDate.records(self, line: Line) -> Bool {
-  @event == line.key and @line == line.number and has_just(@versions, days_in(line.value))
+  @event == line.key
+    and @line == line.number
+    and has_just(@versions, days_in(line.value))
+    and every date in days.dates_in(line.value) {
+      any version in @versions { days.spelled_by(date) == version.day }
+    }
 }
 
 spec fn has_just(versions: [Version], written: [Day]) -> Bool {
