@@ -11,9 +11,10 @@
   off a closed day. That's the reading that favors the appellant.
 - **When does a month from 28 February end?** On 28 March, the day with the same number, and not
   on 31 March.
-- **Is a date in a source or a reason a slip?** In `2026-03-02 (letter of 2026-03-10)` and
-  `2026-12-28: Moved from 2026-12-26`, it's taken as plain words, and isn't counted. Only the forms
-  below that are almost surely slips are refused, so `(perhaps 2026-03-10)` still isn't a version.
+- **Is a date in a source or a reason a slip?** It's taken as one, and refused, since the program
+  can't tell `(postmark says 2026-03-10)` from `(letter of 2026-03-10)`. The alternative is a verdict
+  with a caution, which could call a timely appeal late. A date in another form, such as `10 March`,
+  or in a case's name, is still plain words.
 
 ## Rules that must always hold
 1. An appeal is called late only if it's late under every recorded version of the dates.
@@ -38,14 +39,13 @@
 - A verdict has a caution, which doesn't alter it, if under some version the appeal or a review is
   dated before the decision, or the appeal is late and no closure begins in some year of its count.
 - Versions of a date that name the same day are one version.
-- A case is refused if a source has `or DATE` in it, as in `2026-03-02 (or 2026-03-10)`, since that
-  version wouldn't be tried.
+- A case is refused if a source has a date that isn't one of its line's versions, and the closures
+  are refused if a reason has a date that its line doesn't close. That goes for anything with the
+  form YYYY-MM-DD, even if it's no real date or is part of a longer number.
 - Cases that have the same name are all refused, since they might be versions of one appeal.
 - A case is refused if any version's count runs past the year 9999.
 - Rules that close every day of the week are refused, and so is a file with no cases. The list of
   closures may be empty.
 - A line ends at LF, CR, a vertical tab, a form feed or any of Unicode's line separators.
-- A closure is refused if its reason begins with `to DATE` or has `DATE:` in it, since those days
-  wouldn't be counted as closed.
 - Capitals and extra spaces don't matter in keys, periods and the rules' other words. An allowance of
   `0 days` means `same day`.

@@ -60,7 +60,9 @@ The closures have a line for each day or range, as in `2026-04-03: Good Friday` 
 
 A case has one decision and one appeal, and any number of reviews and extensions, which are applied
 in the order that they're listed. Any of its dates can be disputed, with a source for each version
-if you like, as in `2026-03-02 (revenue's log) or 2026-03-10 (postmark)`.
+if you like, as in `2026-03-02 (revenue's log) or 2026-03-10 (postmark)`. A date that's only in a
+source, or in a closure's reason, wouldn't be counted, so it's refused. Put such a remark in a
+comment.
 
 Every combination of versions is counted and printed, so each disputed date at least doubles a
 case's report. Ten in one case take 0.1 seconds, and sixteen take 3 seconds and 500 MB. A file of
@@ -79,6 +81,7 @@ Reading, for a file or a case that's accepted:
   have the same day. Only a real date is read as one.
 - The closed days are just the stated days of the week, and the days and ranges that are listed
   before a colon.
+- No source or reason has a date in the form YYYY-MM-DD that its line doesn't count.
 
 Counting:
 - Allowances, time limits and extensions have exactly their stated length, in days, open days or
@@ -105,8 +108,6 @@ proofs rely on that check.
 - Finding where each line ends, and evening out capitals and spaces.
 - That sound rules and cases are accepted when they're read, and that their reading and the report
   don't crash. The same goes for the calls to Python.
-- Refusing a version that's inside a source, or closed days that are inside a reason. Only the forms
-  in NOTES.md are noticed, and any other date in a source or a reason isn't counted.
 - The wording of the report: the words for each verdict, the cautions, the lines about each dispute
   and version, the sources and the rows of the counting.
 - That each file is read from the right argument, that every case is printed, and the exit codes.

@@ -72,7 +72,8 @@ pub fn Closures.first_open(self, from: Day) -> Day {
 pub fn parse(text: Str) -> List<Closure> {
   claim if succeeds { lists(result, lines.split(text)) }
 
-  // A file is refused only for a line that doesn't name real days in order, or that hides some.
+  // A file is refused only for a line that doesn't name real days in order, or that names others
+  // too.
   claim succeeds == every line in lines.split(text) { is_sound(line) }
 
   lines.split(text).map(line => parse_closure(line))
@@ -97,7 +98,7 @@ spec fn is_sound(line: Line) -> Bool {
   days.spelled_by(first_date(line.key)) is some(first)
     and days.spelled_by(last_date(line.key)) is some(last)
     and first <= last
-    and not hides_closure(line.value)
+    and has_only_days_between(line.value, first, last)
 }
 
 spec fn first_date(key: Str) -> [u8] { key.cut_text(" to ").0 }
@@ -111,8 +112,14 @@ fn parse_closure(line: Line) -> Closure {
   first = line.date(from)
   last = line.date(to else from)
   if last < first { fail line.mistake("the closure ends before it begins") }
-  if hides_closure(line.value) {
-    fail line.mistake("closed days go before the colon, with a line for each day or range")
+
+  // A date in the reason may be a day that the clerk meant to close, so it can't be passed over.
+  for date in days.find_dates(line.value) {
+    if not (first <= line.date(date) <= last) {
+      fail line.mistake(
+        "{date} is inside the reason (closed days go before the colon, and a remark in a comment)"
+      )
+    }
   }
 
   Closure {
@@ -120,15 +127,4 @@ fn parse_closure(line: Line) -> Closure {
     last,
     reason: if line.value.is_empty() { "a listed closure" } else { line.value },
   }
-}
-
-// Says that a reason has the end of a range in it, or another closure's "DATE:".
-fn hides_closure(reason: Str) -> Bool {
-  if lines.normalized(reason).strip_prefix("to ") is some(rest)
-      and days.looks_like_date(rest.first_bytes(10)) {
-    return true
-  }
-
-  (labels, some(_)) = reason.cut_last(':') else return false
-  labels.split(':').any(label => days.looks_like_date(label.trim().last_bytes(10)))
 }

@@ -51,15 +51,29 @@ pub spec fn spelled_by(text: [u8]) -> Day? {
   if date.year >= 1 { date.day_number() } else { none }
 }
 
+// Finds the dates in free text, where they wouldn't be counted.
+pub fn find_dates(text: Str) -> List<Text> {
+  claim result.map(date => date.bytes) == dates_in(text)
+
+  var found = List<Text>()
+  for at in 0..text.size - 9 {
+    if has_date_form(text.bytes[at..at + 10]) { found.push(text[at..at + 10]) }
+  }
+
+  found
+}
+
+fn has_date_form(part: [u8]) -> Bool {
+  part is [_, _, _, _, '-', _, _, '-', _, _]
+    and [0, 1, 2, 3, 5, 6, 8, 9].all(at => part[at].is_digit())
+}
+
 // Everything in the text that has the form YYYY-MM-DD, real or not, whatever is around it.
 pub spec fn dates_in(text: [u8]) -> [[u8]] {
   range_list(0, text.size - 9).map(at => text[at..at + 10]).filter(part => every at, byte in part {
     if at is 4 | 7 { byte == '-' } else { byte is '0'..='9' }
   })
 }
-
-// For noticing a date in free text, where it wouldn't be counted.
-pub fn looks_like_date(text: Str) -> Bool { time.Date.parse(text) is not none }
 
 // Writes a day as in "Mon 2026-03-02".
 pub fn show(day: Day) -> Text {

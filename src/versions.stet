@@ -33,6 +33,7 @@ pub fn parse(line: Line) -> RecordedDate {
     spec done += [day]
     prove days_in(rest) == [day] + days_in(after_source)
     if after_source.is_empty() {
+      refuse_other_dates(line, versions)
       return RecordedDate { event: line.key, line: line.number, versions }
     }
 
@@ -43,6 +44,20 @@ pub fn parse(line: Line) -> RecordedDate {
 
     proof passes_over(after_source, 2)
     rest = after_word
+  }
+}
+
+// A date in a source may be a version that the clerk meant to record, so it can't be passed over.
+fn refuse_other_dates(line: Line, versions: [Version]) {
+  claim succeeds == has_every_date(versions, line)
+
+  for date in days.find_dates(line.value) {
+    day = line.date(date)
+    if not versions.any(version => version.day == day) {
+      fail line.mistake(
+        "{date} is inside a source (another version goes after \"or\", and a remark in a comment)"
+      )
+    }
   }
 }
 
@@ -60,9 +75,13 @@ pub spec fn RecordedDate.records(self, line: Line) -> Bool {
   @event == line.key
     and @line == line.number
     and has_just(@versions, days_in(line.value))
-    and every date in days.dates_in(line.value) {
-      any version in @versions { days.spelled_by(date) == version.day }
-    }
+    and has_every_date(@versions, line)
+}
+
+spec fn has_every_date(versions: [Version], line: Line) -> Bool {
+  every date in days.dates_in(line.value) {
+    any version in versions { days.spelled_by(date) == version.day }
+  }
 }
 
 spec fn has_just(versions: [Version], written: [Day]) -> Bool {
@@ -124,31 +143,9 @@ fn first_source(line: Line, text: Str) -> (Str, Str) {
   (source, rest) = inside.cut(')')
 
   // Without this test, a forgotten ")" would hide the next version inside this one's source.
-  if rest is some(after) and not source.has('(') {
-    if hides_version(source) {
-      fail line.mistake("another version goes outside the parentheses")
-    }
-
-    return (source.trim(), skip_spaces(after))
-  }
+  if rest is some(after) and not source.has('(') { return (source.trim(), skip_spaces(after)) }
 
   fail line.mistake(`each "(" needs a ")" before the next "("`)
-}
-
-const source_separators = ascii_set(" \t,;:")
-
-// Says that a source has "or DATE" in it.
-fn hides_version(source: Str) -> Bool {
-  var previous: Str = ""
-  for word in source.split_in(source_separators) {
-    if previous.equals_no_case_ascii("or") and days.looks_like_date(word.first_bytes(10)) {
-      return true
-    }
-
-    if not word.is_empty() { previous = word }
-  }
-
-  false
 }
 
 // Says that `chosen` has one recorded version of each date, in order.

@@ -41,17 +41,30 @@ test "no version is skipped because it can't be read" {
 }
 
 test "a version can't be lost in a source" {
-  value =
-    each("2026-03-02 (or 2026-03-10)", "2026-03-01 or 2026-03-02 (log,OR  2026-03-10, postmark)")
+  value = each(
+    "2026-03-02 (or 2026-03-10)",
+    "2026-03-01 or 2026-03-02 (log,OR  2026-03-10, postmark)",
+    "2026-03-02 (note or letter of 2026-03-10)",
+    "2026-03-02 (café—2026-03-10é) or 2026-03-03",
+  )
   expect recorded(value) fails Mistake {
     line: 4,
-    message: "another version goes outside the parentheses",
+    message: `2026-03-10 is inside a source (another version goes after "or", and a remark in a comment)`,
   }
 }
 
-test "a source may mention a date" {
-  expect recorded("2026-03-02 (note or letter of 2026-03-10)").versions
-    == [Version { day: on("2026-03-02"), sources: ["note or letter of 2026-03-10"] }]
+test "a date that doesn't exist is refused in a source too" {
+  expect recorded("2026-03-02 (or 2026-02-30)") fails Mistake {
+    line: 4,
+    message: `"2026-02-30" isn't a real date in the form YYYY-MM-DD`,
+  }
+}
+
+test "a source may mention a date that's one of the versions" {
+  expect recorded("2026-03-02 (TC/2026/0412, before 2026-03-10) or 2026-03-10").versions == [
+    Version { day: on("2026-03-02"), sources: ["TC/2026/0412, before 2026-03-10"] },
+    Version { day: on("2026-03-10") },
+  ]
 }
 
 test "each version of one date meets each version of the others" {
