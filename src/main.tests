@@ -143,3 +143,12 @@ test "an appeal isn't called late while a date in a reason goes uncounted" with 
     expect ran.stdout == "" and ran.exit_code == 2
   })
 }
+
+test "an appeal isn't called late while it has another version under its name" with scenarios {
+  with_tool(() => {
+    retyped = each("tc/1 Café", "TC/1  Café", "TC/1 Café\u{a0}", "TC/1 Cafe\u{301}")
+    timely = late_case.replace("A", retyped).replace("03-02", "03-10")
+    ran = run_on(late_case.replace("A", "TC/1 Café") + timely)
+    expect ran.stdout == "" and ran.exit_code == 1
+  })
+}
