@@ -56,3 +56,42 @@ test "cases with the same name are both refused" {
     ..,
   }
 }
+
+// Each word's spellings are the same name to a reader. No two words are.
+table Word | plain: Str | capitals: Str | pasted: Str {
+  docket   | "tc/1"     | "TC/1"        | "tc/\u{200b}1"
+  longer   | "tc/12"    | "TC/12"       | "\u{feff}tc/12"
+  number   | "2"        | "2"           | "2\u{200e}"
+  accented | "café"     | "CAFÉ"        | "cafe\u{301}"
+  bare     | "cafe"     | "Cafe"        | "ca\u{ad}fe"
+}
+
+table Gap  | text: Str {
+  space    | " "
+  spaces   | " \t "
+  no_break | "\u{a0}"
+}
+
+type Spelling = plain | capitals | pasted
+type Name = List<Word> where 1 <= it.size <= 2
+
+fn typed(name: Name, spelling: Spelling, gap: Gap) -> Text {
+  name
+    .map(
+      word => gap.text + match spelling {
+        :plain => word.plain
+        :capitals => word.capitals
+        :pasted => word.pasted
+      }
+    )
+    .join("")
+}
+
+test "a name is shared just when it has another's words, however they're typed" (
+  headings: List<(Name, Spelling, Gap)>,
+) {
+  if headings.is_empty() { return }
+  text = headings.map(((name, spelling, gap)) => "case:{typed(name, spelling, gap)}").join("\n")
+  expect split(text).map(entry => entry.is_name_shared)
+    == headings.map(heading => headings.count(other => other.0 == heading.0) > 1)
+}
