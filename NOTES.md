@@ -43,6 +43,7 @@
   are refused if a reason has a date that its line doesn't close. That goes for anything with the
   form YYYY-MM-DD, even if it's no real date or is part of a longer number.
 - Cases that have the same name are all refused, since they might be versions of one appeal.
+  Capitals, extra spaces and invisible characters don't make a name different, but accents do.
 - A case is refused if any version's count runs past the year 9999.
 - Rules that close every day of the week are refused, and so is a file with no cases. The list of
   closures may be empty.

@@ -105,7 +105,7 @@ checked against Stet's own calendar, and one that differs stops the run with exi
 proofs rely on that check.
 
 ## What's only tested
-- Finding where each line ends, and evening out capitals and spaces.
+- Finding where each line ends, and evening out capitals and spaces, in names too.
 - That sound rules and cases are accepted when they're read, and that their reading and the report
   don't crash. The same goes for the calls to Python.
 - The wording of the report: the words for each verdict, the cautions, the lines about each dispute

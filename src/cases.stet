@@ -1,4 +1,5 @@
 // What the clerk has recorded about each appeal, and the file that holds it.
+import unicode
 import ./counting { Change, Notice, Timeline }
 import ./days { Day }
 import ./lines { Line, Mistake }
@@ -82,7 +83,7 @@ pub fn split(text: Str) -> List<Entry> {
 
   claim if succeeds {
     every entry in result {
-      entry.is_name_shared == (count_named(result, entry.heading.value) > 1)
+      entry.is_name_shared == (count_named(result, name_key(entry.heading)) > 1)
     }
   }
 
@@ -123,7 +124,7 @@ fn group(take written: List<Line>) -> List<Entry> {
 fn mark_shared_names(edit entries: List<Entry>) {
   claim entries == (old entries).map(entry => Entry {
     ..entry,
-    is_name_shared: count_named(old entries, entry.heading.value) > 1,
+    is_name_shared: count_named(old entries, name_key(entry.heading)) > 1,
   })
 
   var name_counts = Map<Text, Int>()
@@ -132,12 +133,22 @@ fn mark_shared_names(edit entries: List<Entry>) {
       (name_counts.get(name) else 0) == count_named(entries[..at], name)
     }
 
-    name_counts.increment(entry.heading.value)
+    name_counts.increment(name_key(entry.heading))
   }
 
   for edit entry in entries {
-    entry.is_name_shared = name_counts.get(entry.heading.value) != 1
+    entry.is_name_shared = name_counts.get(name_key(entry.heading)) != 1
   }
+}
+
+// Names that differ only in capitals, spacing or invisible characters have the same key.
+fn name_key(heading: Line) -> Text {
+  var visible = ""
+  for char in heading.value.chars {
+    if not unicode.is_default_ignorable(char) { visible.push_char(char) }
+  }
+
+  unicode.name_key(unicode.words(visible).join(" "))
 }
 
 spec fn lines_of(entries: [Entry]) -> [Line] {
@@ -149,7 +160,7 @@ spec fn Entry.is_one_case(self) -> Bool {
 }
 
 spec fn count_named(entries: [Entry], name: Str) -> Int {
-  entries.count(entry => entry.heading.value == name)
+  entries.count(entry => name_key(entry.heading) == name)
 }
 
 pub fn Entry.parse(self, methods: [Method]) -> Case {
