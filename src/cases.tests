@@ -95,3 +95,9 @@ test "a name is shared just when it has another's words, however they're typed" 
   expect split(text).map(entry => entry.is_name_shared)
     == headings.map(heading => headings.count(other => other.0 == heading.0) > 1)
 }
+
+test "a case with more versions than memory holds is refused" {
+  disputes = "extension until: 2026-05-01 or 2026-05-04\n".repeat(each(24, 64, 1000))
+  expect refusal("appeal", "{disputes}appeal")
+    == "1: its dates can be combined in more than 100,000 ways"
+}
