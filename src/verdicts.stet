@@ -20,6 +20,9 @@ pub fn decide(tribunal: Tribunal, case: Case) -> Finding {
     }
   }
 
+  // However many dates a case disputes, only so many counts are kept and printed.
+  claim if succeeds { result.trials.size <= 100_000 }
+
   // Every version is tried.
   claim if succeeds {
     every chosen: [Day] {
