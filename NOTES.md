@@ -15,6 +15,9 @@
   can't tell `(postmark says 2026-03-10)` from `(letter of 2026-03-10)`. The alternative is a verdict
   with a caution, which could call a timely appeal late. A date in another form, such as `10 March`,
   or in a case's name, is still plain words.
+- **How many versions may a case have?** The spec sets no limit, but each is counted and printed, so
+  a case with over 100,000 combinations is refused. Sixteen two-way disputes fit. The alternative is
+  to count only the versions that decide the verdict, and not show the rest.
 
 ## Rules that must always hold
 1. An appeal is called late only if it's late under every recorded version of the dates.
@@ -24,7 +27,7 @@
 5. An appeal that arrives on the last day is in time.
 6. A date that doesn't exist, or a line that isn't understood, never leads to a verdict.
 7. Every version, review, extension and closure that's written down reaches the count.
-8. A sound case gets a verdict.
+8. A sound case gets a verdict, unless it has too many versions or outlasts the calendar.
 
 ## Other rules that a user would notice
 - A month that has no day with the starting day's number ends the period on its last day, so a month

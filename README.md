@@ -65,8 +65,8 @@ source, or in a closure's reason, wouldn't be counted, so it's refused. Put such
 comment.
 
 Every combination of versions is counted and printed, so each disputed date at least doubles a
-case's report. Ten in one case take 0.1 seconds, and sixteen take 3 seconds and 500 MB. A file of
-100,000 ordinary cases takes 6 seconds.
+case's report. Ten in one case take 0.1 seconds, and sixteen take 3 seconds and 500 MB. A case with
+more than 100,000 combinations is refused. A file of 100,000 ordinary cases takes 6 seconds.
 
 ## What's proved
 The proofs begin at the lines of the three files, and end at the first line of a case's report. They
@@ -93,6 +93,7 @@ Counting:
 The verdict:
 - A case that has been read is refused exactly when some version's deadline would be after the year
   9999.
+- No case is counted under more than 100,000 combinations of versions.
 - Every combination of the recorded versions is tried, and no other. The verdict is late exactly
   when the appeal arrived after the deadline under all of them, and in time exactly when it did so
   under none. A report begins with its own case's name and verdict.

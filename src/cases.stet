@@ -22,6 +22,9 @@ pub type Case {
   claim @events.decision.sent < @dates.size and @events.received < @dates.size
   claim every change in @events.changes { has_date_below(change, @dates.size) }
 
+  // It has few enough versions to count them all.
+  claim versions.combination_count(@dates) <= versions.max_combinations
+
 spec fn has_date_below(change: Change<DateId>, count: Int) -> Bool {
   match change {
     :review(outcome) => outcome.sent < count
@@ -207,6 +210,12 @@ pub fn Entry.parse(self, methods: [Method]) -> Case {
     } else {
       fail line.mistake("\"{line.key}\" isn't an event")
     }
+  }
+
+  if versions.has_too_many_combinations(dates) {
+    fail @heading.mistake(
+      "its dates can be combined in more than {versions.max_combinations.with_commas()} ways"
+    )
   }
 
   Case {

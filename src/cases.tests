@@ -101,3 +101,11 @@ test "a case with more versions than memory holds is refused" {
   expect refusal("appeal", "{disputes}appeal")
     == "1: its dates can be combined in more than 100,000 ways"
 }
+
+test "a case may have just 100,000 versions" {
+  ten_versions = List.filled_by(10, digit => "2026-05-1{digit}").join(" or ")
+  disputes = "extension until: {ten_versions}\n".repeat(5)
+  expect refusal("appeal", "{disputes}appeal") == "accepted"
+  expect refusal("appeal", "{disputes.trim()} or 2026-05-20\nappeal")
+    == "1: its dates can be combined in more than 100,000 ways"
+}

@@ -155,9 +155,33 @@ pub spec fn is_combination(chosen: [Day], dates: [RecordedDate]) -> Bool {
   }
 }
 
+// Each combination is counted, kept and printed. This many take hundreds of megabytes.
+pub const max_combinations = 100_000
+
+pub spec fn combination_count(dates: [RecordedDate]) -> Int {
+  claim result >= 1
+
+  last = dates.last() else return 1
+  combination_count(dates[..dates.size - 1]) * last.versions.size
+}
+
+pub fn has_too_many_combinations(dates: [RecordedDate]) -> Bool {
+  claim result == (combination_count(dates) > max_combinations)
+
+  var count = 1
+  for at, date in dates {
+    // The whole product may not fit in an Int.
+    invariant count == min(combination_count(dates[..at]), max_combinations + 1)
+
+    count = min(count * date.versions.size, max_combinations + 1)
+  }
+
+  count > max_combinations
+}
+
 // Lists every way to choose one version of each date. The last date changes fastest.
 pub fn combinations(dates: [RecordedDate]) -> List<List<Day>> {
-  claim result.size > 0
+  claim result.size == combination_count(dates)
   claim every chosen in result { is_combination(chosen, dates) }
   claim every chosen: [Day] {
     if is_combination(chosen, dates) { result.has(chosen) }
@@ -165,6 +189,7 @@ pub fn combinations(dates: [RecordedDate]) -> List<List<Day>> {
 
   var found: List<List<Day>> = [[]]
   for at, date in dates {
+    invariant found.size == combination_count(dates[..at])
     invariant every chosen in found { is_combination(chosen, dates[..at]) }
 
     // No combination of the dates so far is missing.
@@ -189,6 +214,7 @@ pub fn combinations(dates: [RecordedDate]) -> List<List<Day>> {
 
 // Follows each start with each version.
 fn extended(starts: [List<Day>], versions: [Version]) -> List<List<Day>> {
+  claim result.size == starts.size * versions.size
   claim every start in starts {
     every version in versions { result.has(start + [version.day]) }
   }

@@ -34,3 +34,20 @@ done
 grep -q 'in time under 2048 of the 4096 versions' out
 test "$(grep 'changes the answer' out)" = \
   '  The dispute over "extension until" (line 14) changes the answer:'
+
+# Five dates with ten versions each are as many as a case may have.
+ten_versions=$(seq -f '2026-05-%g' -s ' or ' 11 20)
+disputed_case() {
+  echo "case: $1"
+  echo 'decision sent by post: 2026-01-05'
+  for _ in $(seq "$2"); do echo "extension until: $ten_versions"; done
+  echo 'appeal received: 2026-05-20'
+}
+
+# A case with far more doesn't hold up the one below it.
+{ disputed_case A 30; disputed_case B 5; } > largest
+code=0
+"$PROGRAM" rules closures largest > out 2> err || code=$?
+test "$code" = 1
+grep -q 'more than 100,000 ways, so case "A" has no verdict' err
+grep -q "in time under $((100000 - 9 * 9 * 9 * 9 * 9)) of the 100000 versions" out
