@@ -96,7 +96,8 @@ The verdict:
 - No case is counted under more than 100,000 combinations of versions.
 - Every combination of the recorded versions is tried, and no other. The verdict is late exactly
   when the appeal arrived after the deadline under all of them, and in time exactly when it did so
-  under none. A report begins with its own case's name and verdict.
+  under none. A report begins with its own case's name and verdict, and isn't changed before it's
+  printed.
 - A dispute is found to change the answer exactly when two combinations that differ in that date
   alone give different answers. Printing that is only tested.
 
@@ -107,6 +108,7 @@ proofs rely on that check.
 
 ## What's only tested
 - Finding where each line ends, and evening out capitals and spaces, in names too.
+- Which day of the week or unit of time each word names.
 - That sound rules and cases are accepted when they're read, and that their reading and the report
   don't crash. The same goes for the calls to Python.
 - The wording of the report: the words for each verdict, the cautions, the lines about each dispute

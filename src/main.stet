@@ -42,6 +42,10 @@ fn decide(rules: Tribunal, entry: Entry) -> Text {
   }
 
   claim before report.write(_, case, finding) { verdicts.decide(_, case) returned finding }
+  claim if succeeds { report.write returned result }
+
+  // A case is refused only if it can't be read or can't be counted.
+  claim fails == (Entry.parse failed _ or verdicts.decide failed _)
 
   case = entry.parse(rules.methods)
   finding = verdicts.decide(rules, case) catch PastCalendar(_) {
@@ -59,12 +63,19 @@ fn run(options: Options) -> u8 {
       and any cases.split(_) returned entries { entries.has(entry) }
   }
 
+  // What's printed is always the whole of the latest report.
+  claim before io.write_stdout(text) {
+    last decide returned written and (text == written.bytes or text == ['\n'] + written.bytes)
+  }
+
   listed = load(options.closures, text => closures.parse(text))
   rules = load(options.rules, text => tribunal.parse(text, listed))
   entries = load(options.cases, text => cases.split(text))
 
   var exit_code: u8 = 0, separator = ""
   for entry in entries {
+    invariant separator is "" | "\n"
+
     verdict = decide(rules, entry) catch mistake {
       exit_code = report_error(
         1,
