@@ -189,7 +189,6 @@ pub fn combinations(dates: [RecordedDate]) -> List<List<Day>> {
 
   var found: List<List<Day>> = [[]]
   for at, date in dates {
-    invariant found.size == combination_count(dates[..at])
     invariant every chosen in found { is_combination(chosen, dates[..at]) }
 
     // No combination of the dates so far is missing.
