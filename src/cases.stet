@@ -27,7 +27,7 @@ pub type Case {
 
 spec fn has_date_below(change: Change<DateId>, count: Int) -> Bool {
   match change {
-    :review(outcome) => outcome.sent < count
+    :outcome(outcome) => outcome.sent < count
     :extension_until(id) => id < count
     :extension_by(_) => true
   }
@@ -42,7 +42,7 @@ pub fn Case.timeline(self, chosen: [Day]) -> Timeline<Day> {
   Timeline {
     decision: dated(@events.decision, chosen),
     changes: @events.changes.map(change => match change {
-      :review(outcome) => Change<Day>.review(dated(outcome, chosen))
+      :outcome(outcome) => Change<Day>.outcome(dated(outcome, chosen))
       :extension_until(id) => :extension_until(chosen[id])
       :extension_by(period) => :extension_by(period)
     }),
@@ -61,8 +61,8 @@ pub spec fn Case.reads_as(self, timeline: Timeline<Day>, chosen: [Day]) -> Bool 
     and timeline.changes.size == @events.changes.size
     and every at, change in @events.changes {
       match change {
-        :review(outcome) =>
-          timeline.changes[at] is :review(notice) and is_same_notice(outcome, notice, chosen)
+        :outcome(outcome) =>
+          timeline.changes[at] is :outcome(notice) and is_same_notice(outcome, notice, chosen)
         :extension_until(id) =>
           timeline.changes[at] is :extension_until(day) and chosen.get(id) == day
         :extension_by(period) => timeline.changes[at] == :extension_by(period)
@@ -199,7 +199,7 @@ pub fn Entry.parse(self, methods: [Method]) -> Case {
         method: find_method(line, method, methods),
       }
 
-      changes.push(:review(outcome))
+      changes.push(:outcome(outcome))
     } else if line.key == "extension until" {
       changes.push(:extension_until(record(edit dates, line)))
     } else if line.key == "extension by" {
@@ -263,7 +263,7 @@ spec fn is_recorded(
     "extension until" => change is some(:extension_until(found)) and found == id
     "extension by" => change is some(:extension_by(period)) and period.is_written_as(line.value)
     else => if is_change(line) {
-      change is some(:review(notice)) and is_notice(notice, id, line, "review outcome", methods)
+      change is some(:outcome(notice)) and is_notice(notice, id, line, "review outcome", methods)
     } else {
       decision is some(notice) and is_notice(notice, id, line, "decision", methods)
     }

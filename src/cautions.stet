@@ -16,7 +16,7 @@ pub fn find(closures: Closures, finding: Finding) -> List<Text> {
       found.push_unique("Check the dates: the appeal is dated before the decision.")
     }
 
-    if timeline.changes.any(change => change is :review(outcome) and outcome.sent < decided) {
+    if timeline.changes.any(change => change is :outcome(outcome) and outcome.sent < decided) {
       found.push_unique("Check the dates: a review is dated before the decision.")
     }
 

@@ -7,7 +7,7 @@ pub data Notice<When> { sent: When, method: Method }
 
 // Something that may move the deadline after the decision.
 pub type Change<When> =
-  | review(Notice<When>)  // the notice of the review's outcome
+  | outcome(Notice<When>)  // the notice of the review's outcome
   | extension_until(When)
   | extension_by(Period)  // counted from the deadline in force
 
@@ -17,7 +17,7 @@ pub data Timeline<When> { decision: Notice<When>, changes: List<Change<When>> = 
 
 pub data Delivery { notice: Notice<Day>, allowance_end: Day, day: Day }
 
-pub type Cause = decision(Delivery) | review(Delivery) | extension_until | extension_by(Period)
+pub type Cause = decision(Delivery) | outcome(Delivery) | extension_until | extension_by(Period)
 
 // The time that one event gives.
 pub data Stage {
@@ -86,10 +86,10 @@ fn apply(tribunal: Tribunal, change: Change<Day>, in_force: Day) -> Stage {
 
   closures = tribunal.closures
   (cause, end) = match change {
-    :review(outcome) => {
+    :outcome(outcome) => {
       delivery = deliver(tribunal, outcome)
       (
-        Cause.review(delivery),
+        Cause.outcome(delivery),
         tribunal.time_after_review.end(delivery.day, tribunal.day_one, closures),
       )
     }
@@ -198,7 +198,7 @@ spec fn deadline_after_all(tribunal: Tribunal, changes: [Change<Day>], in_force:
 
 spec fn deadline_after_one(tribunal: Tribunal, change: Change<Day>, in_force: Int) -> Int {
   end = match change {
-    :review(outcome) => clock_end(tribunal, outcome, tribunal.time_after_review)
+    :outcome(notice) => clock_end(tribunal, notice, tribunal.time_after_review)
     :extension_until(day) => day
     :extension_by(period) => period.last_day(in_force, :day_after, tribunal.closures)
   }
@@ -245,7 +245,7 @@ spec fn Stage.follows_decision(self, tribunal: Tribunal, decision: Notice<Day>) 
 spec fn Stage.follows_change(self, tribunal: Tribunal, change: Change<Day>, in_force: Day) -> Bool {
   closures = tribunal.closures
   is_counted = match change {
-    :review(outcome) => @cause is :review(delivery)
+    :outcome(outcome) => @cause is :outcome(delivery)
       and delivery.follows(tribunal, outcome)
       and tribunal.time_after_review.ends_on(@end, delivery.day, tribunal.day_one, closures)
     :extension_until(day) => @cause is :extension_until and @end == day

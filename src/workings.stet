@@ -21,7 +21,7 @@ fn cause_rows(tribunal: Tribunal, stage: Stage, in_force: Day?) -> List<Text> {
     :decision(delivery) => {
       clock_rows(tribunal, "Decision", delivery, tribunal.time_to_appeal, stage.end)
     }
-    :review(delivery) => {
+    :outcome(delivery) => {
       title = "Clock restarts: review outcome"
       clock_rows(tribunal, title, delivery, tribunal.time_after_review, stage.end)
     }
