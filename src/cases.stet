@@ -28,7 +28,7 @@ pub type Case {
 spec fn has_date_below(change: Change<DateId>, count: Int) -> Bool {
   match change {
     :outcome(outcome) => outcome.sent < count
-    :extension_until(id) => id < count
+    :request(id) | :extension_until(id) => id < count
     :extension_by(_) => true
   }
 }
@@ -42,7 +42,8 @@ pub fn Case.timeline(self, chosen: [Day]) -> Timeline<Day> {
   Timeline {
     decision: dated(@events.decision, chosen),
     changes: @events.changes.map(change => match change {
-      :outcome(outcome) => Change<Day>.outcome(dated(outcome, chosen))
+      :request(id) => Change<Day>.request(chosen[id])
+      :outcome(outcome) => :outcome(dated(outcome, chosen))
       :extension_until(id) => :extension_until(chosen[id])
       :extension_by(period) => :extension_by(period)
     }),
@@ -61,6 +62,7 @@ pub spec fn Case.reads_as(self, timeline: Timeline<Day>, chosen: [Day]) -> Bool 
     and timeline.changes.size == @events.changes.size
     and every at, change in @events.changes {
       match change {
+        :request(id) => timeline.changes[at] is :request(day) and chosen.get(id) == day
         :outcome(outcome) =>
           timeline.changes[at] is :outcome(notice) and is_same_notice(outcome, notice, chosen)
         :extension_until(id) =>
@@ -169,6 +171,7 @@ spec fn count_named(entries: [Entry], name: Str) -> Int {
 pub fn Entry.parse(self, methods: [Method]) -> Case {
   claim if succeeds { result.records(self, methods) }
   claim if @is_name_shared { fails }
+  claim if succeeds { has_reviews_in_order(@body) }
 
   if @heading.value.is_empty() { fail @heading.mistake("the case has no name") }
 
@@ -200,6 +203,8 @@ pub fn Entry.parse(self, methods: [Method]) -> Case {
       }
 
       changes.push(:outcome(outcome))
+    } else if line.key == "review requested" {
+      changes.push(:request(record(edit dates, line)))
     } else if line.key == "extension until" {
       changes.push(:extension_until(record(edit dates, line)))
     } else if line.key == "extension by" {
@@ -212,6 +217,7 @@ pub fn Entry.parse(self, methods: [Method]) -> Case {
     }
   }
 
+  refuse_reviews_out_of_order(@body)
   if versions.has_too_many_combinations(dates) {
     fail @heading.mistake(
       "its dates can be combined in more than {versions.max_combinations.with_commas()} ways"
@@ -227,6 +233,36 @@ pub fn Entry.parse(self, methods: [Method]) -> Case {
       received: received else fail @missing("appeal received"),
     },
   }
+}
+
+fn refuse_reviews_out_of_order(body: [Line]) {
+  claim succeeds == has_reviews_in_order(body)
+
+  var is_open = false
+  for at, line in body {
+    invariant is_open == leaves_review_open(body[..at])
+
+    if line.key == "review requested" {
+      if is_open { fail line.mistake("a review is already open") }
+      is_open = true
+    } else if line.key.starts_with("review outcome sent by ") {
+      is_open = false
+    }
+  }
+}
+
+spec fn has_reviews_in_order(body: [Line]) -> Bool {
+  every at, line in body {
+    if line.key == "review requested" { not leaves_review_open(body[..at]) }
+  }
+}
+
+spec fn leaves_review_open(above: [Line]) -> Bool { latest_review_key(above) == "review requested" }
+
+spec fn latest_review_key(above: [Line]) -> Str {
+  last = above.last() else return ""
+  is_review = last.key == "review requested" or last.key.starts_with("review outcome sent by ")
+  if is_review { last.key } else { latest_review_key(above[..above.size - 1]) }
 }
 
 // Says that each of the entry's lines is an event of the case, in order, and that it has no others.
@@ -260,6 +296,7 @@ spec fn is_recorded(
 
   match line.key {
     "appeal received" => received is some(found) and found == id
+    "review requested" => change is some(:request(found)) and found == id
     "extension until" => change is some(:extension_until(found)) and found == id
     "extension by" => change is some(:extension_by(period)) and period.is_written_as(line.value)
     else => if is_change(line) {

@@ -49,6 +49,20 @@ test "a line that's wrong or repeated is refused" {
     == `3: "appeal received" is given twice`
 }
 
+// Returns why the plain case is refused with these events, which begin on line 3.
+fn refusal_with(events: [Str]) -> Text {
+  refusal("appeal", events.map(event => "{event}: 2026-03-20\n").join("") + "appeal")
+}
+
+const request = "review requested"
+const outcome = "review outcome sent by post"
+
+test "a request is refused while a review is open" {
+  expect refusal_with([request, request]) == "4: a review is already open"
+  expect refusal_with([request, "extension until", request]) == "5: a review is already open"
+  expect refusal_with([outcome, request, outcome, outcome, request]) == "accepted"
+}
+
 test "cases with the same name are both refused" {
   entry = split("{plain_case}\n{plain_case}")[each(0, 1)]
   expect entry.parse(usual_tribunal().methods) fails Mistake {

@@ -1,4 +1,6 @@
 // Works out an appeal's deadline from its dates, and keeps each stage so that it can be shown.
+part promises
+
 import ./days { Day, past_calendar }
 import ./periods { Period }
 import ./tribunal { Method, Tribunal }
@@ -7,7 +9,8 @@ pub data Notice<When> { sent: When, method: Method }
 
 // Something that may move the deadline after the decision.
 pub type Change<When> =
-  | outcome(Notice<When>)  // the notice of the review's outcome
+  | request(When)          // opens a review, on the day that the request arrived
+  | outcome(Notice<When>)  // ends the open review, or is a whole review if none is open
   | extension_until(When)
   | extension_by(Period)  // counted from the deadline in force
 
@@ -17,26 +20,45 @@ pub data Timeline<When> { decision: Notice<When>, changes: List<Change<When>> = 
 
 pub data Delivery { notice: Notice<Day>, allowance_end: Day, day: Day }
 
-pub type Cause = decision(Delivery) | outcome(Delivery) | extension_until | extension_by(Period)
+pub data Request { arrived: Day }
+
+pub type Cause =
+  | decision(Delivery)
+  | request(Request)
+  | outcome(Delivery)
+  | barred_outcome(Notice<Day>)
+  | extension_until
+  | extension_by(Period)
+
+// Where the latest review stands, from the worst for the appellant to the best.
+pub type Review =
+  | barred  // It's open, but its request doesn't count, so its end will do nothing.
+  | over    // It has ended, or there has been none.
+  | pending
 
 // The time that one event gives.
 pub data Stage {
   cause: Cause,
-  end: Day,       // the last day of that time, which may be closed
+  end: Day,  // the last day of that time, which may be closed, or the deadline if it gives none
   deadline: Day,  // the deadline in force after the event
+  review: Review,
 }
 
 // It has a stage for the decision, and then one for each change.
-pub data Count { timeline: Timeline<Day>, stages: List<Stage>, deadline: Day }
+pub data Count { timeline: Timeline<Day>, stages: List<Stage>, deadline: Day, review: Review }
 
-pub fn Count.is_late(self) -> Bool { @timeline.received > @deadline }
+pub fn Count.is_late(self) -> Bool { @review is not :pending and @timeline.received > @deadline }
 
 pub fn count(tribunal: Tribunal, timeline: Timeline<Day>) -> Count {
   claim if succeeds { result.timeline == timeline and result.follows(tribunal) }
 
   // It fails only if the deadline would be after the calendar's end.
-  spec expected = final_deadline(tribunal, timeline.decision, timeline.changes)
-  claim if expected <= days.last_day { succeeds and result.deadline == expected } else { fails }
+  spec expected = final_standing(tribunal, timeline.decision, timeline.changes)
+  claim if expected.deadline <= days.last_day {
+    succeeds and result.deadline == expected.deadline and result.review == expected.review
+  } else {
+    fails
+  }
 
   // Nobody has to appeal by a day on which the tribunal is closed.
   claim if succeeds { tribunal.closures.is_open(result.deadline) }
@@ -56,49 +78,70 @@ pub fn count(tribunal: Tribunal, timeline: Timeline<Day>) -> Count {
   }
 
   first = start_clock(tribunal, timeline.decision)
-  var stages: List<Stage> = [first], deadline = first.deadline
+  var stages: List<Stage> = [first], deadline = first.deadline, review = first.review
   for at, change in timeline.changes {
-    invariant deadline_after_all(tribunal, timeline.changes[at..], deadline) == expected
+    invariant standing_after_all(tribunal, timeline.changes[at..], Standing { deadline, review })
+      == expected
 
-    stage = apply(tribunal, change, deadline)
+    stage = apply(tribunal, change, deadline, review)
     deadline = stage.deadline
+    review = stage.review
     stages.push(stage)
   }
 
-  Count { timeline, stages, deadline }
+  Count { timeline, stages, deadline, review }
 }
 
 fn start_clock(tribunal: Tribunal, decision: Notice<Day>) -> Stage {
   claim if succeeds { result.follows_decision(tribunal, decision) }
-  spec expected = first_deadline(tribunal, decision)
+  spec expected = first_standing(tribunal, decision).deadline
   claim if expected <= days.last_day { succeeds and result.deadline == expected } else { fails }
 
   delivery = deliver(tribunal, decision)
   end = tribunal.time_to_appeal.end(delivery.day, tribunal.day_one, tribunal.closures)
-  Stage { cause: :decision(delivery), end, deadline: tribunal.closures.first_open(end) }
+  Stage {
+    cause: :decision(delivery),
+    end,
+    deadline: tribunal.closures.first_open(end),
+    review: :over,
+  }
 }
 
-fn apply(tribunal: Tribunal, change: Change<Day>, in_force: Day) -> Stage {
-  claim if succeeds { result.follows_change(tribunal, change, in_force) }
+fn apply(tribunal: Tribunal, change: Change<Day>, in_force: Day, review: Review) -> Stage {
+  claim if succeeds { result.follows_change(tribunal, change, in_force, review) }
   claim if succeeds { result.deadline >= in_force }
-  spec expected = deadline_after_one(tribunal, change, in_force)
-  claim if expected <= days.last_day { succeeds and result.deadline == expected } else { fails }
-
-  closures = tribunal.closures
-  (cause, end) = match change {
-    :outcome(outcome) => {
-      delivery = deliver(tribunal, outcome)
-      (
-        Cause.outcome(delivery),
-        tribunal.time_after_review.end(delivery.day, tribunal.day_one, closures),
-      )
-    }
-    :extension_until(day) => (Cause.extension_until, day)
-    :extension_by(period) =>
-      (Cause.extension_by(period), period.end(in_force, :day_after, closures))
+  spec expected = standing_after_one(tribunal, change, Standing { deadline: in_force, review })
+  claim if expected.deadline <= days.last_day {
+    succeeds and result.deadline == expected.deadline and result.review == expected.review
+  } else {
+    fails
   }
 
-  Stage { cause, end, deadline: closures.first_open(max(end, in_force)) }
+  closures = tribunal.closures
+  (cause, end, review_after) = match change {
+    :request(arrived) => open_review(Request { arrived }, in_force)
+    :outcome(notice) if review is :barred => (Cause.barred_outcome(notice), in_force, Review.over)
+    :outcome(notice) => {
+      delivery = deliver(tribunal, notice)
+      (Cause.outcome(delivery), restart_clock(tribunal, delivery.day), Review.over)
+    }
+    :extension_until(day) => (Cause.extension_until, day, review)
+    :extension_by(period) =>
+      (Cause.extension_by(period), period.end(in_force, :day_after, closures), review)
+  }
+
+  Stage { cause, end, deadline: closures.first_open(max(end, in_force)), review: review_after }
+}
+
+fn open_review(request: Request, in_force: Day) -> (Cause, Day, Review) {
+  (:request(request), in_force, if request.counts(in_force) { :pending } else { :barred })
+}
+
+fn Request.counts(self, in_force: Day) -> Bool { @arrived <= in_force }
+
+// Returns the last day of the time that follows a review.
+fn restart_clock(tribunal: Tribunal, ended: Day) -> Day {
+  tribunal.time_after_review.end(ended, tribunal.day_one, tribunal.closures)
 }
 
 fn deliver(tribunal: Tribunal, notice: Notice<Day>) -> Delivery {
@@ -121,93 +164,60 @@ fn deliver(tribunal: Tribunal, notice: Notice<Day>) -> Delivery {
   Delivery { notice, allowance_end, day }
 }
 
-// One more extension or review, at any point in a case, never makes its final deadline earlier.
-pub proof fn no_change_costs_time(
-  tribunal: Tribunal,
-  decision: Notice<Day>,
-  earlier: [Change<Day>],
-  extra: Change<Day>,
-  later: [Change<Day>],
-) {
-  claim final_deadline(tribunal, decision, earlier + later)
-    <= final_deadline(tribunal, decision, earlier + [extra] + later)
-
-  // Both counts reach the same deadline before the extra change, which can only put it off. From
-  // there, the later changes keep the two in order.
-  first = first_deadline(tribunal, decision)
-  in_force = deadline_after_all(tribunal, earlier, first)
-  counts_in_turn(tribunal, earlier, [extra] + later, first)
-  changes_keep_order(tribunal, later, in_force, deadline_after_one(tribunal, extra, in_force))
-}
-
-proof fn counts_in_turn(
-  tribunal: Tribunal,
-  earlier: [Change<Day>],
-  later: [Change<Day>],
-  in_force: Int,
-) {
-  claim deadline_after_all(tribunal, earlier + later, in_force)
-    == deadline_after_all(tribunal, later, deadline_after_all(tribunal, earlier, in_force))
-}
-
-proof fn changes_keep_order(tribunal: Tribunal, changes: [Change<Day>], sooner: Int, later: Int) {
-  require sooner <= later
-  claim deadline_after_all(tribunal, changes, sooner)
-    <= deadline_after_all(tribunal, changes, later)
-
-  if changes.first() is some(first) {
-    change_keeps_order(tribunal, first, sooner, later)
-    changes_keep_order(
-      tribunal,
-      changes[1..],
-      deadline_after_one(tribunal, first, sooner),
-      deadline_after_one(tribunal, first, later),
-    )
-  }
-}
-
-proof fn change_keeps_order(tribunal: Tribunal, change: Change<Day>, sooner: Int, later: Int) {
-  require sooner <= later
-  claim deadline_after_one(tribunal, change, sooner) <= deadline_after_one(tribunal, change, later)
-
-  if change is :extension_by(period) {
-    periods.last_day_keeps_order(period, sooner, later, :day_after, tribunal.closures)
-  }
-}
-
 // The deadline as a value, which is `past_calendar` if it can't be counted.
 
-pub spec fn final_deadline(
+pub spec data Standing { deadline: Int, review: Review }
+
+pub spec fn Standing.makes_late(self, received: Day) -> Bool {
+  @review is not :pending and received > @deadline
+}
+
+pub spec fn final_standing(
   tribunal: Tribunal,
   decision: Notice<Day>,
   changes: [Change<Day>],
-) -> Int {
-  deadline_after_all(tribunal, changes, first_deadline(tribunal, decision))
+) -> Standing {
+  standing_after_all(tribunal, changes, first_standing(tribunal, decision))
 }
 
-spec fn first_deadline(tribunal: Tribunal, decision: Notice<Day>) -> Int {
-  tribunal.closures.next_open(clock_end(tribunal, decision, tribunal.time_to_appeal))
+spec fn first_standing(tribunal: Tribunal, decision: Notice<Day>) -> Standing {
+  delivered = delivery_day(tribunal, decision)
+  end = tribunal.time_to_appeal.last_day(delivered, tribunal.day_one, tribunal.closures)
+  Standing { deadline: tribunal.closures.next_open(end), review: :over }
 }
 
-spec fn deadline_after_all(tribunal: Tribunal, changes: [Change<Day>], in_force: Int) -> Int {
-  claim min(in_force, past_calendar) <= result <= max(in_force, past_calendar)
+spec fn standing_after_all(
+  tribunal: Tribunal,
+  changes: [Change<Day>],
+  start: Standing,
+) -> Standing {
+  claim min(start.deadline, past_calendar) <= result.deadline <= max(start.deadline, past_calendar)
 
-  first = changes.first() else return in_force
-  deadline_after_all(tribunal, changes[1..], deadline_after_one(tribunal, first, in_force))
+  first = changes.first() else return start
+  standing_after_all(tribunal, changes[1..], standing_after_one(tribunal, first, start))
 }
 
-spec fn deadline_after_one(tribunal: Tribunal, change: Change<Day>, in_force: Int) -> Int {
-  end = match change {
-    :outcome(notice) => clock_end(tribunal, notice, tribunal.time_after_review)
-    :extension_until(day) => day
-    :extension_by(period) => period.last_day(in_force, :day_after, tribunal.closures)
+spec fn standing_after_one(tribunal: Tribunal, change: Change<Day>, start: Standing) -> Standing {
+  match change {
+    :request(arrived) => Standing {
+      ..start,
+      review: if arrived <= start.deadline { :pending } else { :barred },
+    }
+    :outcome(_) if start.review is :barred => Standing { ..start, review: :over }
+    :outcome(notice) => start.restarted(tribunal, delivery_day(tribunal, notice))
+    :extension_until(day) => start.extended(tribunal, day)
+    :extension_by(period) =>
+      start.extended(tribunal, period.last_day(start.deadline, :day_after, tribunal.closures))
   }
-
-  tribunal.closures.next_open(max(end, in_force))
 }
 
-spec fn clock_end(tribunal: Tribunal, notice: Notice<Day>, period: Period) -> Int {
-  period.last_day(delivery_day(tribunal, notice), tribunal.day_one, tribunal.closures)
+spec fn Standing.extended(self, tribunal: Tribunal, end: Int) -> Standing {
+  Standing { ..self, deadline: tribunal.closures.next_open(max(end, @deadline)) }
+}
+
+spec fn Standing.restarted(self, tribunal: Tribunal, ended: Int) -> Standing {
+  end = tribunal.time_after_review.last_day(ended, tribunal.day_one, tribunal.closures)
+  Standing { ..@extended(tribunal, end), review: :over }
 }
 
 spec fn delivery_day(tribunal: Tribunal, notice: Notice<Day>) -> Int {
@@ -230,8 +240,14 @@ pub spec fn Count.follows(self, tribunal: Tribunal) -> Bool {
   @stages.size == changes.size + 1
     and @stages[0].follows_decision(tribunal, @timeline.decision)
     and @deadline == @stages[changes.size].deadline
+    and @review == @stages[changes.size].review
     and every at in 0..changes.size {
-      @stages[at + 1].follows_change(tribunal, changes[at], @stages[at].deadline)
+      @stages[at + 1].follows_change(
+        tribunal,
+        changes[at],
+        @stages[at].deadline,
+        @stages[at].review,
+      )
     }
 }
 
@@ -240,21 +256,40 @@ spec fn Stage.follows_decision(self, tribunal: Tribunal, decision: Notice<Day>) 
     and delivery.follows(tribunal, decision)
     and tribunal.time_to_appeal.ends_on(@end, delivery.day, tribunal.day_one, tribunal.closures)
     and tribunal.closures.is_first_open(@deadline, @end)
+    and @review is :over
 }
 
-spec fn Stage.follows_change(self, tribunal: Tribunal, change: Change<Day>, in_force: Day) -> Bool {
+spec fn Stage.follows_change(
+  self,
+  tribunal: Tribunal,
+  change: Change<Day>,
+  in_force: Day,
+  review: Review,
+) -> Bool {
   closures = tribunal.closures
   is_counted = match change {
-    :outcome(outcome) => @cause is :outcome(delivery)
-      and delivery.follows(tribunal, outcome)
-      and tribunal.time_after_review.ends_on(@end, delivery.day, tribunal.day_one, closures)
-    :extension_until(day) => @cause is :extension_until and @end == day
+    :request(arrived) => @cause is :request(shown)
+      and shown.arrived == arrived
+      and @end == in_force
+      and @review == if arrived <= in_force { Review.pending } else { Review.barred }
+    :outcome(notice) if review is :barred =>
+      @cause == :barred_outcome(notice) and @end == in_force and @review is :over
+    :outcome(notice) => @cause is :outcome(delivery)
+      and delivery.follows(tribunal, notice)
+      and @restarts_on(tribunal, delivery.day)
+    :extension_until(day) => @cause is :extension_until and @end == day and @review == review
     :extension_by(period) => @cause is :extension_by(shown)
       and shown == period
       and period.ends_on(@end, in_force, :day_after, closures)
+      and @review == review
   }
 
   is_counted and closures.is_first_open(@deadline, max(@end, in_force))
+}
+
+spec fn Stage.restarts_on(self, tribunal: Tribunal, ended: Day) -> Bool {
+  tribunal.time_after_review.ends_on(@end, ended, tribunal.day_one, tribunal.closures)
+    and @review is :over
 }
 
 spec fn Delivery.follows(self, tribunal: Tribunal, notice: Notice<Day>) -> Bool {

@@ -1,6 +1,6 @@
 // Counts a case under every version of its dates, and gives the verdict.
 import ./cases { Case, DateId }
-import ./counting { Count, final_deadline }
+import ./counting { Count, Standing, final_standing }
 import ./days { Day }
 import ./tribunal { Tribunal }
 import ./versions { is_combination }
@@ -16,7 +16,7 @@ pub fn decide(tribunal: Tribunal, case: Case) -> Finding {
   // A case gets a verdict unless some version's deadline would be after the calendar's end.
   claim succeeds == every chosen: [Day] {
     if is_combination(chosen, case.dates) {
-      deadline_under(tribunal, case, chosen) <= days.last_day
+      standing_under(tribunal, case, chosen).deadline <= days.last_day
     }
   }
 
@@ -43,31 +43,35 @@ pub fn decide(tribunal: Tribunal, case: Case) -> Finding {
 
   // The verdict is late, or in time, exactly when all the versions agree.
   claim if succeeds {
-    (result.verdict is :late)
-      == every trial in result.trials { trial.count.timeline.received > trial.count.deadline }
+    (result.verdict is :late) == every trial in result.trials {
+      trial.count.review is not :pending and trial.count.timeline.received > trial.count.deadline
+    }
   }
 
   claim if succeeds {
-    (result.verdict is :in_time)
-      == every trial in result.trials { trial.count.timeline.received <= trial.count.deadline }
+    (result.verdict is :in_time) == every trial in result.trials {
+      trial.count.review is :pending or trial.count.timeline.received <= trial.count.deadline
+    }
   }
 
-  // If any version of the dates puts the appeal in time, it isn't called late.
+  // If any version of the dates puts the appeal in time, or leaves a review pending, it isn't
+  // called late.
   claim if succeeds and result.verdict is :late {
     every chosen: [Day] {
       if is_combination(chosen, case.dates) {
-        case.timeline(chosen).received > deadline_under(tribunal, case, chosen)
+        standing_under(tribunal, case, chosen).makes_late(case.timeline(chosen).received)
       }
     }
   }
 
   var trials = List<Trial>()
   for dates in versions.combinations(case.dates) {
-    // Each trial so far has the timeline and the deadline of its own version.
+    // Each trial so far has the timeline and the standing of its own version.
     invariant every trial in trials {
       is_combination(trial.dates, case.dates)
         and trial.count.timeline == case.timeline(trial.dates)
-        and trial.count.deadline == deadline_under(tribunal, case, trial.dates)
+        and trial.count.deadline == standing_under(tribunal, case, trial.dates).deadline
+        and trial.count.review == standing_under(tribunal, case, trial.dates).review
     }
 
     trials.push(Trial { dates, count: counting.count(tribunal, case.timeline(dates)) })
@@ -80,11 +84,11 @@ pub fn decide(tribunal: Tribunal, case: Case) -> Finding {
   Finding { verdict, trials }
 }
 
-spec fn deadline_under(tribunal: Tribunal, case: Case, chosen: [Day]) -> Int {
+spec fn standing_under(tribunal: Tribunal, case: Case, chosen: [Day]) -> Standing {
   require is_combination(chosen, case.dates)
 
   timeline = case.timeline(chosen)
-  final_deadline(tribunal, timeline.decision, timeline.changes)
+  final_standing(tribunal, timeline.decision, timeline.changes)
 }
 
 fn Verdict.of(some_late: Bool, some_in_time: Bool) -> Verdict {

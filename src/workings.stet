@@ -1,6 +1,6 @@
 // Sets out a count as dated rows, so that a reader can check it against a wall calendar.
 import ./closures { Closures }
-import ./counting { Count, Delivery, Stage }
+import ./counting { Cause, Count, Delivery, Request, Stage }
 import ./days { Day }
 import ./periods { DayOne, Period }
 import ./tribunal { Tribunal }
@@ -9,29 +9,56 @@ pub fn rows(tribunal: Tribunal, count: Count) -> List<Text> {
   var shown = List<Text>(), in_force: Day? = none
   for stage in count.stages {
     shown += cause_rows(tribunal, stage, in_force)
-    shown += deadline_rows(tribunal.closures, stage, in_force)
+    if gives_time(stage.cause) { shown += deadline_rows(tribunal.closures, stage, in_force) }
     in_force = stage.deadline
   }
 
-  shown + [row(count.timeline.received, "Appeal received {margin(count)}")]
+  shown + [appeal_row(count)]
 }
+
+fn gives_time(cause: Cause) -> Bool {
+  match cause {
+    :decision(_) | :outcome(_) | :extension_until | :extension_by(_) => true
+    :request(_) | :barred_outcome(_) => false
+  }
+}
+
+fn appeal_row(count: Count) -> Text {
+  received = count.timeline.received
+  if count.review is :pending {
+    return row(received, "Appeal received, with the review still pending")
+  }
+
+  row(received, "Appeal received {margin(received, count.deadline)}")
+}
+
+const no_restart = "with no restart as the request was late"
 
 fn cause_rows(tribunal: Tribunal, stage: Stage, in_force: Day?) -> List<Text> {
   match stage.cause {
     :decision(delivery) => {
       clock_rows(tribunal, "Decision", delivery, tribunal.time_to_appeal, stage.end)
     }
+    :request(request) => request_rows(request, after_decision(in_force))
     :outcome(delivery) => {
       title = "Clock restarts: review outcome"
       clock_rows(tribunal, title, delivery, tribunal.time_after_review, stage.end)
     }
+    :barred_outcome(notice) => [
+      row(notice.sent, "Review outcome sent by {notice.method.name}, {no_restart}"),
+    ]
     :extension_until => [row(stage.end, "Extension granted until this day")]
     :extension_by(period) => {
-      start = in_force else panic("the decision's stage comes first")
-      uncounted_rows(tribunal.closures, period, start, :day_after, stage.end)
+      uncounted_rows(tribunal.closures, period, after_decision(in_force), :day_after, stage.end)
         + [row(stage.end, "End of an extension by {period.show()}")]
     }
   }
+}
+
+fn after_decision(in_force: Day?) -> Day { in_force else panic("the decision's stage comes first") }
+
+fn request_rows(request: Request, in_force: Day) -> List<Text> {
+  [row(request.arrived, "Review requested {margin(request.arrived, in_force)}")]
 }
 
 fn row(day: Day, words: Str) -> Text { "{days.show(day)}  {words}" }
@@ -104,8 +131,8 @@ fn closed_rows(closures: Closures, from: Day, until: Day) -> List<Text> {
   shown
 }
 
-fn margin(count: Count) -> Text {
-  gap = (count.timeline.received - count.deadline).abs()
+fn margin(arrived: Day, deadline: Day) -> Text {
+  gap = (arrived - deadline).abs()
   if gap == 0 { return "on the last day" }
-  "{gap.with_noun("day")} {if count.is_late() { "after" } else { "before" }} the deadline"
+  "{gap.with_noun("day")} {if arrived > deadline { "after" } else { "before" }} the deadline"
 }

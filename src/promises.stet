@@ -1,0 +1,88 @@
+// What an appellant can rely on, whatever else a case records.
+part of counting
+
+// One more extension, at any point in a case, never makes its final deadline earlier or a timely
+// appeal late. Nor does an outcome that's a whole review, as it is if no review is open.
+pub proof fn no_change_costs_time(
+  tribunal: Tribunal,
+  decision: Notice<Day>,
+  earlier: [Change<Day>],
+  extra: Change<Day>,
+  later: [Change<Day>],
+) {
+  require is_extension(extra) or (extra is :outcome(_) and leaves_none_open(earlier))
+  claim final_standing(tribunal, decision, earlier + [extra] + later)
+    .is_as_good_as(final_standing(tribunal, decision, earlier + later))
+
+  // Both counts reach the same standing before the extra change, which can only improve it. From
+  // there, the later changes keep the two in order.
+  first = first_standing(tribunal, decision)
+  reached = standing_after_all(tribunal, earlier, first)
+  counts_in_turn(tribunal, earlier, [extra] + later, first)
+  changes_keep_order(tribunal, later, reached, standing_after_one(tribunal, extra, reached))
+}
+
+spec fn Standing.is_as_good_as(self, other: Standing) -> Bool {
+  @deadline >= other.deadline and Int(@review) >= Int(other.review)
+}
+
+spec fn is_extension(change: Change<Day>) -> Bool {
+  change is :extension_until(_) | :extension_by(_)
+}
+
+spec fn has_end(changes: [Change<Day>]) -> Bool {
+  any change in changes { change is :outcome(_) }
+}
+
+spec fn leaves_none_open(changes: [Change<Day>]) -> Bool {
+  first = changes.first() else return true
+  (first is not :request(_) or has_end(changes[1..])) and leaves_none_open(changes[1..])
+}
+
+proof fn counts_in_turn(
+  tribunal: Tribunal,
+  earlier: [Change<Day>],
+  later: [Change<Day>],
+  start: Standing,
+) {
+  claim standing_after_all(tribunal, earlier + later, start)
+    == standing_after_all(tribunal, later, standing_after_all(tribunal, earlier, start))
+}
+
+proof fn changes_keep_order(
+  tribunal: Tribunal,
+  changes: [Change<Day>],
+  worse: Standing,
+  better: Standing,
+) {
+  require better.is_as_good_as(worse)
+  claim standing_after_all(tribunal, changes, better)
+    .is_as_good_as(standing_after_all(tribunal, changes, worse))
+
+  if changes.first() is some(first) {
+    change_keeps_order(tribunal, first, worse, better)
+    changes_keep_order(
+      tribunal,
+      changes[1..],
+      standing_after_one(tribunal, first, worse),
+      standing_after_one(tribunal, first, better),
+    )
+  }
+}
+
+proof fn change_keeps_order(
+  tribunal: Tribunal,
+  change: Change<Day>,
+  worse: Standing,
+  better: Standing,
+) {
+  require better.is_as_good_as(worse)
+  claim standing_after_one(tribunal, change, better)
+    .is_as_good_as(standing_after_one(tribunal, change, worse))
+
+  if change is :extension_by(period) {
+    periods.last_day_keeps_order(
+      period, worse.deadline, better.deadline, :day_after, tribunal.closures,
+    )
+  }
+}

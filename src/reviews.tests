@@ -1,0 +1,134 @@
+// Reviews from their requests to their ends, as the command prints them.
+import server/scenarios { CommandResult, run_command }
+import ./helpers { usual_rules }
+import ./main
+
+fn run_on(rules: Str, events: Str) -> CommandResult {
+  closures = "2026-04-03: Good Friday\n2026-04-06: Easter Monday\n"
+  files = [("rules", rules.bytes), ("closures", closures.bytes), ("cases", events.bytes)]
+  var ran = CommandResult {}
+  scenarios.run(main.main, autostart: false, files: files, () => {
+    ran = run_command("rules closures cases")
+  })
+
+  ran
+}
+
+test "a request counts on the last day, and not a day later" with scenarios {
+  events = """
+    case: On the last day
+    decision sent by post: 2026-03-02
+    review requested: 2026-04-07
+    review outcome sent by post: 2026-05-14
+    appeal received: 2026-06-18
+
+    case: A day late
+    decision sent by post: 2026-03-02
+    review requested: 2026-04-08
+    review outcome sent by post: 2026-05-14
+    appeal received: 2026-06-18
+    """
+  printed = """
+    Case On the last day: IN TIME
+      Mon 2026-03-02  Decision sent by post
+      Wed 2026-03-04  Counts as delivered after 2 open days
+      Fri 2026-04-03  End of 30 days after delivery
+      Fri 2026-04-03    Closed: Good Friday
+      Sat 2026-04-04    Closed: Saturday
+      Sun 2026-04-05    Closed: Sunday
+      Mon 2026-04-06    Closed: Easter Monday
+      Tue 2026-04-07  Deadline, moved to the next open day
+      Tue 2026-04-07  Review requested on the last day
+      Thu 2026-05-14  Clock restarts: review outcome sent by post
+      Sat 2026-05-16    Closed: Saturday
+      Sun 2026-05-17    Closed: Sunday
+      Mon 2026-05-18  Counts as delivered after 2 open days
+      Thu 2026-06-18  End of 1 month after delivery
+      Thu 2026-06-18  Deadline
+      Thu 2026-06-18  Appeal received on the last day
+
+    Case A day late: LATE
+      Mon 2026-03-02  Decision sent by post
+      Wed 2026-03-04  Counts as delivered after 2 open days
+      Fri 2026-04-03  End of 30 days after delivery
+      Fri 2026-04-03    Closed: Good Friday
+      Sat 2026-04-04    Closed: Saturday
+      Sun 2026-04-05    Closed: Sunday
+      Mon 2026-04-06    Closed: Easter Monday
+      Tue 2026-04-07  Deadline, moved to the next open day
+      Wed 2026-04-08  Review requested 1 day after the deadline
+      Thu 2026-05-14  Review outcome sent by post, with no restart as the request was late
+      Thu 2026-06-18  Appeal received 72 days after the deadline
+    """
+  expect run_on(usual_rules, events) == CommandResult { stdout: printed + "\n" }
+}
+
+test "a review is pending only if its request counts" with scenarios {
+  events = """
+    case: Pending
+    decision sent by email: 2026-01-12
+    review requested: 2026-02-10
+    extension until: 2026-02-27
+    appeal received: 2026-11-02
+
+    case: Late and unanswered
+    decision sent by email: 2026-01-12
+    review requested: 2026-02-12
+    appeal received: 2026-02-13
+    """
+  printed = """
+    Case Pending: IN TIME
+      Mon 2026-01-12  Decision sent by email
+      Mon 2026-01-12  Counts as delivered on the day that it was sent
+      Wed 2026-02-11  End of 30 days after delivery
+      Wed 2026-02-11  Deadline
+      Tue 2026-02-10  Review requested 1 day before the deadline
+      Fri 2026-02-27  Extension granted until this day
+      Fri 2026-02-27  Deadline
+      Mon 2026-11-02  Appeal received, with the review still pending
+
+    Case Late and unanswered: LATE
+      Mon 2026-01-12  Decision sent by email
+      Mon 2026-01-12  Counts as delivered on the day that it was sent
+      Wed 2026-02-11  End of 30 days after delivery
+      Wed 2026-02-11  Deadline
+      Thu 2026-02-12  Review requested 1 day after the deadline
+      Fri 2026-02-13  Appeal received 2 days after the deadline
+    """
+  expect run_on(usual_rules, events) == CommandResult { stdout: printed + "\n" }
+}
+
+test "a request's date can be disputed" with scenarios {
+  events = """
+    case: Disputed request
+    decision sent by email: 2026-01-12
+    review requested: 2026-02-11 or 2026-02-12
+    appeal received: 2026-05-05
+    """
+  printed = """
+    Case Disputed request: DEPENDS ON A DISPUTED DATE
+      It's in time under 1 of the 2 versions of the dates, so it can't be called late.
+      The dispute over "review requested" (line 3) changes the answer:
+        If Wed 2026-02-11: in time
+        If Thu 2026-02-12: late
+
+      Version 1 of 2: in time
+        Taking "review requested" (line 3) as Wed 2026-02-11
+        Mon 2026-01-12  Decision sent by email
+        Mon 2026-01-12  Counts as delivered on the day that it was sent
+        Wed 2026-02-11  End of 30 days after delivery
+        Wed 2026-02-11  Deadline
+        Wed 2026-02-11  Review requested on the last day
+        Tue 2026-05-05  Appeal received, with the review still pending
+
+      Version 2 of 2: late
+        Taking "review requested" (line 3) as Thu 2026-02-12
+        Mon 2026-01-12  Decision sent by email
+        Mon 2026-01-12  Counts as delivered on the day that it was sent
+        Wed 2026-02-11  End of 30 days after delivery
+        Wed 2026-02-11  Deadline
+        Thu 2026-02-12  Review requested 1 day after the deadline
+        Tue 2026-05-05  Appeal received 83 days after the deadline
+    """
+  expect run_on(usual_rules, events) == CommandResult { stdout: printed + "\n" }
+}
