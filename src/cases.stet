@@ -28,7 +28,7 @@ pub type Case {
 spec fn has_date_below(change: Change<DateId>, count: Int) -> Bool {
   match change {
     :outcome(outcome) => outcome.sent < count
-    :request(id) | :extension_until(id) => id < count
+    :request(id) | :acceptance(id) | :extension_until(id) => id < count
     :extension_by(_) => true
   }
 }
@@ -43,6 +43,7 @@ pub fn Case.timeline(self, chosen: [Day]) -> Timeline<Day> {
     decision: dated(@events.decision, chosen),
     changes: @events.changes.map(change => match change {
       :request(id) => Change<Day>.request(chosen[id])
+      :acceptance(id) => :acceptance(chosen[id])
       :outcome(outcome) => :outcome(dated(outcome, chosen))
       :extension_until(id) => :extension_until(chosen[id])
       :extension_by(period) => :extension_by(period)
@@ -63,6 +64,7 @@ pub spec fn Case.reads_as(self, timeline: Timeline<Day>, chosen: [Day]) -> Bool 
     and every at, change in @events.changes {
       match change {
         :request(id) => timeline.changes[at] is :request(day) and chosen.get(id) == day
+        :acceptance(id) => timeline.changes[at] is :acceptance(day) and chosen.get(id) == day
         :outcome(outcome) =>
           timeline.changes[at] is :outcome(notice) and is_same_notice(outcome, notice, chosen)
         :extension_until(id) =>
@@ -205,6 +207,8 @@ pub fn Entry.parse(self, methods: [Method]) -> Case {
       changes.push(:outcome(outcome))
     } else if line.key == "review requested" {
       changes.push(:request(record(edit dates, line)))
+    } else if line.key == "late request accepted" {
+      changes.push(:acceptance(record(edit dates, line)))
     } else if line.key == "extension until" {
       changes.push(:extension_until(record(edit dates, line)))
     } else if line.key == "extension by" {
@@ -238,30 +242,43 @@ pub fn Entry.parse(self, methods: [Method]) -> Case {
 fn refuse_reviews_out_of_order(body: [Line]) {
   claim succeeds == has_reviews_in_order(body)
 
-  var is_open = false
+  var is_open = false, is_accepted = false
   for at, line in body {
     invariant is_open == leaves_review_open(body[..at])
+    invariant is_accepted == (latest_review_key(body[..at]) == "late request accepted")
 
     if line.key == "review requested" {
       if is_open { fail line.mistake("a review is already open") }
       is_open = true
+    } else if line.key == "late request accepted" {
+      if not is_open { fail line.mistake("no review is open") }
+      if is_accepted { fail line.mistake("the request has already been accepted") }
+      is_accepted = true
     } else if line.key.starts_with("review outcome sent by ") {
       is_open = false
+      is_accepted = false
     }
   }
 }
 
 spec fn has_reviews_in_order(body: [Line]) -> Bool {
   every at, line in body {
-    if line.key == "review requested" { not leaves_review_open(body[..at]) }
+    match line.key {
+      "review requested" => not leaves_review_open(body[..at])
+      "late request accepted" => latest_review_key(body[..at]) == "review requested"
+      else => true
+    }
   }
 }
 
-spec fn leaves_review_open(above: [Line]) -> Bool { latest_review_key(above) == "review requested" }
+spec fn leaves_review_open(above: [Line]) -> Bool {
+  latest_review_key(above) is "review requested" | "late request accepted"
+}
 
 spec fn latest_review_key(above: [Line]) -> Str {
   last = above.last() else return ""
-  is_review = last.key == "review requested" or last.key.starts_with("review outcome sent by ")
+  is_review = last.key is "review requested" | "late request accepted"
+    or last.key.starts_with("review outcome sent by ")
   if is_review { last.key } else { latest_review_key(above[..above.size - 1]) }
 }
 
@@ -297,6 +314,7 @@ spec fn is_recorded(
   match line.key {
     "appeal received" => received is some(found) and found == id
     "review requested" => change is some(:request(found)) and found == id
+    "late request accepted" => change is some(:acceptance(found)) and found == id
     "extension until" => change is some(:extension_until(found)) and found == id
     "extension by" => change is some(:extension_by(period)) and period.is_written_as(line.value)
     else => if is_change(line) {

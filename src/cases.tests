@@ -55,12 +55,22 @@ fn refusal_with(events: [Str]) -> Text {
 }
 
 const request = "review requested"
+const acceptance = "late request accepted"
 const outcome = "review outcome sent by post"
 
 test "a request is refused while a review is open" {
   expect refusal_with([request, request]) == "4: a review is already open"
   expect refusal_with([request, "extension until", request]) == "5: a review is already open"
   expect refusal_with([outcome, request, outcome, outcome, request]) == "accepted"
+}
+
+test "only an open review's request can be accepted, and only once" {
+  expect refusal_with([acceptance, request]) == "3: no review is open"
+  expect refusal_with([request, outcome, acceptance]) == "5: no review is open"
+  expect refusal_with([request, acceptance, acceptance])
+    == "5: the request has already been accepted"
+  expect refusal_with([request, acceptance, request]) == "5: a review is already open"
+  expect refusal_with([request, acceptance, outcome, request, acceptance]) == "accepted"
 }
 
 test "cases with the same name are both refused" {

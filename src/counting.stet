@@ -10,6 +10,7 @@ pub data Notice<When> { sent: When, method: Method }
 // Something that may move the deadline after the decision.
 pub type Change<When> =
   | request(When)          // opens a review, on the day that the request arrived
+  | acceptance(When)       // lets the open review's request in, however late it was
   | outcome(Notice<When>)  // ends the open review, or is a whole review if none is open
   | extension_until(When)
   | extension_by(Period)  // counted from the deadline in force
@@ -20,11 +21,12 @@ pub data Timeline<When> { decision: Notice<When>, changes: List<Change<When>> = 
 
 pub data Delivery { notice: Notice<Day>, allowance_end: Day, day: Day }
 
-pub data Request { arrived: Day }
+pub data Request { arrived: Day, accepted: Day? }
 
 pub type Cause =
   | decision(Delivery)
   | request(Request)
+  | acceptance
   | outcome(Delivery)
   | barred_outcome(Notice<Day>)
   | extension_until
@@ -83,7 +85,7 @@ pub fn count(tribunal: Tribunal, timeline: Timeline<Day>) -> Count {
     invariant standing_after_all(tribunal, timeline.changes[at..], Standing { deadline, review })
       == expected
 
-    stage = apply(tribunal, change, deadline, review)
+    stage = apply(tribunal, change, timeline.changes[at + 1..], deadline, review)
     deadline = stage.deadline
     review = stage.review
     stages.push(stage)
@@ -107,10 +109,21 @@ fn start_clock(tribunal: Tribunal, decision: Notice<Day>) -> Stage {
   }
 }
 
-fn apply(tribunal: Tribunal, change: Change<Day>, in_force: Day, review: Review) -> Stage {
-  claim if succeeds { result.follows_change(tribunal, change, in_force, review) }
+// What a request does depends on the changes that are listed below it.
+fn apply(
+  tribunal: Tribunal,
+  change: Change<Day>,
+  below: [Change<Day>],
+  in_force: Day,
+  review: Review,
+) -> Stage {
+  claim if succeeds {
+    result.follows_change(tribunal, change, below, in_force, review)
+  }
+
   claim if succeeds { result.deadline >= in_force }
-  spec expected = standing_after_one(tribunal, change, Standing { deadline: in_force, review })
+  spec expected =
+    standing_after_one(tribunal, change, below, Standing { deadline: in_force, review })
   claim if expected.deadline <= days.last_day {
     succeeds and result.deadline == expected.deadline and result.review == expected.review
   } else {
@@ -119,7 +132,9 @@ fn apply(tribunal: Tribunal, change: Change<Day>, in_force: Day, review: Review)
 
   closures = tribunal.closures
   (cause, end, review_after) = match change {
-    :request(arrived) => open_review(Request { arrived }, in_force)
+    :request(arrived) =>
+      open_review(Request { arrived, accepted: find_acceptance(below) }, in_force)
+    :acceptance(_) => (Cause.acceptance, in_force, review)
     :outcome(notice) if review is :barred => (Cause.barred_outcome(notice), in_force, Review.over)
     :outcome(notice) => {
       delivery = deliver(tribunal, notice)
@@ -137,7 +152,23 @@ fn open_review(request: Request, in_force: Day) -> (Cause, Day, Review) {
   (:request(request), in_force, if request.counts(in_force) { :pending } else { :barred })
 }
 
-fn Request.counts(self, in_force: Day) -> Bool { @arrived <= in_force }
+fn Request.counts(self, in_force: Day) -> Bool { @arrived <= in_force or @accepted is not none }
+
+// Looks no further than the end of the review that's open.
+fn find_acceptance(below: [Change<Day>]) -> Day? {
+  claim result == acceptance_in(below)
+
+  for at, change in below {
+    invariant acceptance_in(below[at..]) == acceptance_in(below)
+
+    if change is :acceptance(day) { return day }
+    if is_end(change) { break }
+  }
+
+  none
+}
+
+fn is_end(change: Change<Day>) -> Bool { change is :outcome(_) }
 
 // Returns the last day of the time that follows a review.
 fn restart_clock(tribunal: Tribunal, ended: Day) -> Day {
@@ -194,20 +225,39 @@ spec fn standing_after_all(
   claim min(start.deadline, past_calendar) <= result.deadline <= max(start.deadline, past_calendar)
 
   first = changes.first() else return start
-  standing_after_all(tribunal, changes[1..], standing_after_one(tribunal, first, start))
+  standing_after_all(
+    tribunal,
+    changes[1..],
+    standing_after_one(tribunal, first, changes[1..], start),
+  )
 }
 
-spec fn standing_after_one(tribunal: Tribunal, change: Change<Day>, start: Standing) -> Standing {
+spec fn standing_after_one(
+  tribunal: Tribunal,
+  change: Change<Day>,
+  below: [Change<Day>],
+  start: Standing,
+) -> Standing {
   match change {
-    :request(arrived) => Standing {
+    :request(arrived) if arrived > start.deadline and acceptance_in(below) is none => Standing {
       ..start,
-      review: if arrived <= start.deadline { :pending } else { :barred },
+      review: :barred,
     }
+    :request(_) => Standing { ..start, review: :pending }
+    :acceptance(_) => start
     :outcome(_) if start.review is :barred => Standing { ..start, review: :over }
     :outcome(notice) => start.restarted(tribunal, delivery_day(tribunal, notice))
     :extension_until(day) => start.extended(tribunal, day)
     :extension_by(period) =>
       start.extended(tribunal, period.last_day(start.deadline, :day_after, tribunal.closures))
+  }
+}
+
+spec fn acceptance_in(below: [Change<Day>]) -> Day? {
+  match try below.first() {
+    :acceptance(day) => day
+    :outcome(_) => none
+    else => acceptance_in(below[1..])
   }
 }
 
@@ -245,6 +295,7 @@ pub spec fn Count.follows(self, tribunal: Tribunal) -> Bool {
       @stages[at + 1].follows_change(
         tribunal,
         changes[at],
+        changes[at + 1..],
         @stages[at].deadline,
         @stages[at].review,
       )
@@ -263,15 +314,22 @@ spec fn Stage.follows_change(
   self,
   tribunal: Tribunal,
   change: Change<Day>,
+  below: [Change<Day>],
   in_force: Day,
   review: Review,
 ) -> Bool {
   closures = tribunal.closures
   is_counted = match change {
     :request(arrived) => @cause is :request(shown)
-      and shown.arrived == arrived
+      and shown == Request { arrived, accepted: acceptance_in(below) }
       and @end == in_force
-      and @review == if arrived <= in_force { Review.pending } else { Review.barred }
+      and @review
+        == if arrived > in_force and shown.accepted is none {
+          Review.barred
+        } else {
+          Review.pending
+        }
+    :acceptance(_) => @cause is :acceptance and @end == in_force and @review == review
     :outcome(notice) if review is :barred =>
       @cause == :barred_outcome(notice) and @end == in_force and @review is :over
     :outcome(notice) => @cause is :outcome(delivery)

@@ -17,9 +17,11 @@ pub proof fn no_change_costs_time(
   // Both counts reach the same standing before the extra change, which can only improve it. From
   // there, the later changes keep the two in order.
   first = first_standing(tribunal, decision)
-  reached = standing_after_all(tribunal, earlier, first)
+  reached = standing_after_part(tribunal, earlier, later, first)
+  counts_in_turn(tribunal, earlier, later, first)
   counts_in_turn(tribunal, earlier, [extra] + later, first)
-  changes_keep_order(tribunal, later, reached, standing_after_one(tribunal, extra, reached))
+  ignores_below(tribunal, earlier, later, [extra] + later, first)
+  changes_keep_order(tribunal, later, reached, standing_after_one(tribunal, extra, later, reached))
 }
 
 spec fn Standing.is_as_good_as(self, other: Standing) -> Bool {
@@ -39,6 +41,31 @@ spec fn leaves_none_open(changes: [Change<Day>]) -> Bool {
   (first is not :request(_) or has_end(changes[1..])) and leaves_none_open(changes[1..])
 }
 
+// The standing partway through a case, whose remaining changes are `below`.
+spec fn standing_after_part(
+  tribunal: Tribunal,
+  above: [Change<Day>],
+  below: [Change<Day>],
+  start: Standing,
+) -> Standing {
+  first = above.first() else return start
+  next = standing_after_one(tribunal, first, above[1..] + below, start)
+  standing_after_part(tribunal, above[1..], below, next)
+}
+
+// What's below a line only reaches above it through a review that's still open there.
+proof fn ignores_below(
+  tribunal: Tribunal,
+  above: [Change<Day>],
+  below: [Change<Day>],
+  other: [Change<Day>],
+  start: Standing,
+) {
+  require leaves_none_open(above) or acceptance_in(below) == acceptance_in(other)
+  claim standing_after_part(tribunal, above, below, start)
+    == standing_after_part(tribunal, above, other, start)
+}
+
 proof fn counts_in_turn(
   tribunal: Tribunal,
   earlier: [Change<Day>],
@@ -46,7 +73,7 @@ proof fn counts_in_turn(
   start: Standing,
 ) {
   claim standing_after_all(tribunal, earlier + later, start)
-    == standing_after_all(tribunal, later, standing_after_all(tribunal, earlier, start))
+    == standing_after_all(tribunal, later, standing_after_part(tribunal, earlier, later, start))
 }
 
 proof fn changes_keep_order(
@@ -60,12 +87,12 @@ proof fn changes_keep_order(
     .is_as_good_as(standing_after_all(tribunal, changes, worse))
 
   if changes.first() is some(first) {
-    change_keeps_order(tribunal, first, worse, better)
+    change_keeps_order(tribunal, first, changes[1..], worse, better)
     changes_keep_order(
       tribunal,
       changes[1..],
-      standing_after_one(tribunal, first, worse),
-      standing_after_one(tribunal, first, better),
+      standing_after_one(tribunal, first, changes[1..], worse),
+      standing_after_one(tribunal, first, changes[1..], better),
     )
   }
 }
@@ -73,12 +100,13 @@ proof fn changes_keep_order(
 proof fn change_keeps_order(
   tribunal: Tribunal,
   change: Change<Day>,
+  below: [Change<Day>],
   worse: Standing,
   better: Standing,
 ) {
   require better.is_as_good_as(worse)
-  claim standing_after_one(tribunal, change, better)
-    .is_as_good_as(standing_after_one(tribunal, change, worse))
+  claim standing_after_one(tribunal, change, below, better)
+    .is_as_good_as(standing_after_one(tribunal, change, below, worse))
 
   if change is :extension_by(period) {
     periods.last_day_keeps_order(

@@ -132,3 +132,95 @@ test "a request's date can be disputed" with scenarios {
     """
   expect run_on(usual_rules, events) == CommandResult { stdout: printed + "\n" }
 }
+
+test "a late request is saved by an acceptance, or by an extension above it" with scenarios {
+  events = """
+    case: Accepted
+    decision sent by email: 2026-01-12
+    review requested: 2026-02-16
+    late request accepted: 2026-02-20
+    review outcome sent by email: 2026-03-10
+    appeal received: 2026-04-10
+
+    case: Extension above
+    decision sent by email: 2026-01-12
+    extension by: 7 days
+    review requested: 2026-02-16
+    review outcome sent by email: 2026-03-10
+    appeal received: 2026-04-10
+
+    case: Extension below
+    decision sent by email: 2026-01-12
+    review requested: 2026-02-16
+    extension by: 7 days
+    review outcome sent by email: 2026-03-10
+    appeal received: 2026-04-10
+    """
+  printed = """
+    Case Accepted: IN TIME
+      Mon 2026-01-12  Decision sent by email
+      Mon 2026-01-12  Counts as delivered on the day that it was sent
+      Wed 2026-02-11  End of 30 days after delivery
+      Wed 2026-02-11  Deadline
+      Mon 2026-02-16  Review requested 5 days after the deadline
+      Fri 2026-02-20  Late request accepted
+      Tue 2026-03-10  Clock restarts: review outcome sent by email
+      Tue 2026-03-10  Counts as delivered on the day that it was sent
+      Fri 2026-04-10  End of 1 month after delivery
+      Fri 2026-04-10  Deadline
+      Fri 2026-04-10  Appeal received on the last day
+
+    Case Extension above: IN TIME
+      Mon 2026-01-12  Decision sent by email
+      Mon 2026-01-12  Counts as delivered on the day that it was sent
+      Wed 2026-02-11  End of 30 days after delivery
+      Wed 2026-02-11  Deadline
+      Wed 2026-02-18  End of an extension by 7 days
+      Wed 2026-02-18  Deadline
+      Mon 2026-02-16  Review requested 2 days before the deadline
+      Tue 2026-03-10  Clock restarts: review outcome sent by email
+      Tue 2026-03-10  Counts as delivered on the day that it was sent
+      Fri 2026-04-10  End of 1 month after delivery
+      Fri 2026-04-10  Deadline
+      Fri 2026-04-10  Appeal received on the last day
+
+    Case Extension below: LATE
+      Mon 2026-01-12  Decision sent by email
+      Mon 2026-01-12  Counts as delivered on the day that it was sent
+      Wed 2026-02-11  End of 30 days after delivery
+      Wed 2026-02-11  Deadline
+      Mon 2026-02-16  Review requested 5 days after the deadline
+      Wed 2026-02-18  End of an extension by 7 days
+      Wed 2026-02-18  Deadline
+      Tue 2026-03-10  Review outcome sent by email, with no restart as the request was late
+      Fri 2026-04-10  Appeal received 51 days after the deadline
+    """
+  expect run_on(usual_rules, events) == CommandResult { stdout: printed + "\n" }
+}
+
+// Returns the rows below the decision's, whose deadline is Wednesday 2026-02-11.
+fn rows_after_decision(rules: Str, events: Str) -> Text {
+  ran = run_on(rules, "case: A\ndecision sent by email: 2026-01-12\n{events}")
+  rows = ran.stdout.cut_text("Wed 2026-02-11  Deadline\n").1 else panic("it has a verdict")
+  rows.lines().map(row => row.trim()).join("\n")
+}
+
+test "an acceptance is shown with its own request, and helps no other" with scenarios {
+  events = """
+    review requested: 2026-02-16
+    review outcome sent by email: 2026-02-17
+    review requested: 2026-02-18
+    extension until: 2026-02-27
+    late request accepted: 2026-03-02
+    appeal received: 2026-06-01
+    """
+  expect rows_after_decision(usual_rules, events) == """
+    Mon 2026-02-16  Review requested 5 days after the deadline
+    Tue 2026-02-17  Review outcome sent by email, with no restart as the request was late
+    Wed 2026-02-18  Review requested 7 days after the deadline
+    Mon 2026-03-02  Late request accepted
+    Fri 2026-02-27  Extension granted until this day
+    Fri 2026-02-27  Deadline
+    Mon 2026-06-01  Appeal received, with the review still pending
+    """
+}

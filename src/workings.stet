@@ -19,7 +19,7 @@ pub fn rows(tribunal: Tribunal, count: Count) -> List<Text> {
 fn gives_time(cause: Cause) -> Bool {
   match cause {
     :decision(_) | :outcome(_) | :extension_until | :extension_by(_) => true
-    :request(_) | :barred_outcome(_) => false
+    :request(_) | :acceptance | :barred_outcome(_) => false
   }
 }
 
@@ -40,6 +40,7 @@ fn cause_rows(tribunal: Tribunal, stage: Stage, in_force: Day?) -> List<Text> {
       clock_rows(tribunal, "Decision", delivery, tribunal.time_to_appeal, stage.end)
     }
     :request(request) => request_rows(request, after_decision(in_force))
+    :acceptance => []  // Its row is straight below its request's.
     :outcome(delivery) => {
       title = "Clock restarts: review outcome"
       clock_rows(tribunal, title, delivery, tribunal.time_after_review, stage.end)
@@ -58,7 +59,9 @@ fn cause_rows(tribunal: Tribunal, stage: Stage, in_force: Day?) -> List<Text> {
 fn after_decision(in_force: Day?) -> Day { in_force else panic("the decision's stage comes first") }
 
 fn request_rows(request: Request, in_force: Day) -> List<Text> {
-  [row(request.arrived, "Review requested {margin(request.arrived, in_force)}")]
+  requested = row(request.arrived, "Review requested {margin(request.arrived, in_force)}")
+  accepted = request.accepted else return [requested]
+  [requested, row(accepted, "Late request accepted")]
 }
 
 fn row(day: Day, words: Str) -> Text { "{days.show(day)}  {words}" }
