@@ -28,7 +28,7 @@ pub type Case {
 spec fn has_date_below(change: Change<DateId>, count: Int) -> Bool {
   match change {
     :outcome(outcome) => outcome.sent < count
-    :request(id) | :acceptance(id) | :extension_until(id) => id < count
+    :request(id) | :acceptance(id) | :withdrawal(id) | :extension_until(id) => id < count
     :extension_by(_) => true
   }
 }
@@ -45,6 +45,7 @@ pub fn Case.timeline(self, chosen: [Day]) -> Timeline<Day> {
       :request(id) => Change<Day>.request(chosen[id])
       :acceptance(id) => :acceptance(chosen[id])
       :outcome(outcome) => :outcome(dated(outcome, chosen))
+      :withdrawal(id) => :withdrawal(chosen[id])
       :extension_until(id) => :extension_until(chosen[id])
       :extension_by(period) => :extension_by(period)
     }),
@@ -67,6 +68,7 @@ pub spec fn Case.reads_as(self, timeline: Timeline<Day>, chosen: [Day]) -> Bool 
         :acceptance(id) => timeline.changes[at] is :acceptance(day) and chosen.get(id) == day
         :outcome(outcome) =>
           timeline.changes[at] is :outcome(notice) and is_same_notice(outcome, notice, chosen)
+        :withdrawal(id) => timeline.changes[at] is :withdrawal(day) and chosen.get(id) == day
         :extension_until(id) =>
           timeline.changes[at] is :extension_until(day) and chosen.get(id) == day
         :extension_by(period) => timeline.changes[at] == :extension_by(period)
@@ -209,6 +211,8 @@ pub fn Entry.parse(self, methods: [Method]) -> Case {
       changes.push(:request(record(edit dates, line)))
     } else if line.key == "late request accepted" {
       changes.push(:acceptance(record(edit dates, line)))
+    } else if line.key == "review withdrawn" {
+      changes.push(:withdrawal(record(edit dates, line)))
     } else if line.key == "extension until" {
       changes.push(:extension_until(record(edit dates, line)))
     } else if line.key == "extension by" {
@@ -254,7 +258,8 @@ fn refuse_reviews_out_of_order(body: [Line]) {
       if not is_open { fail line.mistake("no review is open") }
       if is_accepted { fail line.mistake("the request has already been accepted") }
       is_accepted = true
-    } else if line.key.starts_with("review outcome sent by ") {
+    } else if line.key == "review withdrawn" or line.key.starts_with("review outcome sent by ") {
+      if line.key == "review withdrawn" and not is_open { fail line.mistake("no review is open") }
       is_open = false
       is_accepted = false
     }
@@ -266,6 +271,7 @@ spec fn has_reviews_in_order(body: [Line]) -> Bool {
     match line.key {
       "review requested" => not leaves_review_open(body[..at])
       "late request accepted" => latest_review_key(body[..at]) == "review requested"
+      "review withdrawn" => leaves_review_open(body[..at])
       else => true
     }
   }
@@ -277,7 +283,7 @@ spec fn leaves_review_open(above: [Line]) -> Bool {
 
 spec fn latest_review_key(above: [Line]) -> Str {
   last = above.last() else return ""
-  is_review = last.key is "review requested" | "late request accepted"
+  is_review = last.key is "review requested" | "late request accepted" | "review withdrawn"
     or last.key.starts_with("review outcome sent by ")
   if is_review { last.key } else { latest_review_key(above[..above.size - 1]) }
 }
@@ -315,6 +321,7 @@ spec fn is_recorded(
     "appeal received" => received is some(found) and found == id
     "review requested" => change is some(:request(found)) and found == id
     "late request accepted" => change is some(:acceptance(found)) and found == id
+    "review withdrawn" => change is some(:withdrawal(found)) and found == id
     "extension until" => change is some(:extension_until(found)) and found == id
     "extension by" => change is some(:extension_by(period)) and period.is_written_as(line.value)
     else => if is_change(line) {

@@ -56,6 +56,7 @@ fn refusal_with(events: [Str]) -> Text {
 
 const request = "review requested"
 const acceptance = "late request accepted"
+const withdrawal = "review withdrawn"
 const outcome = "review outcome sent by post"
 
 test "a request is refused while a review is open" {
@@ -71,6 +72,13 @@ test "only an open review's request can be accepted, and only once" {
     == "5: the request has already been accepted"
   expect refusal_with([request, acceptance, request]) == "5: a review is already open"
   expect refusal_with([request, acceptance, outcome, request, acceptance]) == "accepted"
+}
+
+test "only an open review can be withdrawn" {
+  expect refusal_with([withdrawal]) == "3: no review is open"
+  expect refusal_with([request, each(outcome, withdrawal), withdrawal]) == "5: no review is open"
+  expect refusal_with([request, withdrawal, acceptance]) == "5: no review is open"
+  expect refusal_with([request, acceptance, withdrawal, request, acceptance]) == "accepted"
 }
 
 test "cases with the same name are both refused" {

@@ -12,6 +12,7 @@ pub type Change<When> =
   | request(When)          // opens a review, on the day that the request arrived
   | acceptance(When)       // lets the open review's request in, however late it was
   | outcome(Notice<When>)  // ends the open review, or is a whole review if none is open
+  | withdrawal(When)       // ends the open review
   | extension_until(When)
   | extension_by(Period)  // counted from the deadline in force
 
@@ -28,7 +29,9 @@ pub type Cause =
   | request(Request)
   | acceptance
   | outcome(Delivery)
+  | withdrawal(Day)
   | barred_outcome(Notice<Day>)
+  | barred_withdrawal(Day)
   | extension_until
   | extension_by(Period)
 
@@ -140,6 +143,8 @@ fn apply(
       delivery = deliver(tribunal, notice)
       (Cause.outcome(delivery), restart_clock(tribunal, delivery.day), Review.over)
     }
+    :withdrawal(day) if review is :barred => (Cause.barred_withdrawal(day), in_force, Review.over)
+    :withdrawal(day) => (Cause.withdrawal(day), restart_clock(tribunal, day), Review.over)
     :extension_until(day) => (Cause.extension_until, day, review)
     :extension_by(period) =>
       (Cause.extension_by(period), period.end(in_force, :day_after, closures), review)
@@ -168,7 +173,7 @@ fn find_acceptance(below: [Change<Day>]) -> Day? {
   none
 }
 
-fn is_end(change: Change<Day>) -> Bool { change is :outcome(_) }
+fn is_end(change: Change<Day>) -> Bool { change is :outcome(_) | :withdrawal(_) }
 
 // Returns the last day of the time that follows a review.
 fn restart_clock(tribunal: Tribunal, ended: Day) -> Day {
@@ -245,8 +250,9 @@ spec fn standing_after_one(
     }
     :request(_) => Standing { ..start, review: :pending }
     :acceptance(_) => start
-    :outcome(_) if start.review is :barred => Standing { ..start, review: :over }
+    :outcome(_) | :withdrawal(_) if start.review is :barred => Standing { ..start, review: :over }
     :outcome(notice) => start.restarted(tribunal, delivery_day(tribunal, notice))
+    :withdrawal(day) => start.restarted(tribunal, day)
     :extension_until(day) => start.extended(tribunal, day)
     :extension_by(period) =>
       start.extended(tribunal, period.last_day(start.deadline, :day_after, tribunal.closures))
@@ -256,7 +262,7 @@ spec fn standing_after_one(
 spec fn acceptance_in(below: [Change<Day>]) -> Day? {
   match try below.first() {
     :acceptance(day) => day
-    :outcome(_) => none
+    :outcome(_) | :withdrawal(_) => none
     else => acceptance_in(below[1..])
   }
 }
@@ -335,6 +341,9 @@ spec fn Stage.follows_change(
     :outcome(notice) => @cause is :outcome(delivery)
       and delivery.follows(tribunal, notice)
       and @restarts_on(tribunal, delivery.day)
+    :withdrawal(day) if review is :barred =>
+      @cause == :barred_withdrawal(day) and @end == in_force and @review is :over
+    :withdrawal(day) => @cause == :withdrawal(day) and @restarts_on(tribunal, day)
     :extension_until(day) => @cause is :extension_until and @end == day and @review == review
     :extension_by(period) => @cause is :extension_by(shown)
       and shown == period

@@ -33,7 +33,7 @@ spec fn is_extension(change: Change<Day>) -> Bool {
 }
 
 spec fn has_end(changes: [Change<Day>]) -> Bool {
-  any change in changes { change is :outcome(_) }
+  any change in changes { change is :outcome(_) | :withdrawal(_) }
 }
 
 spec fn leaves_none_open(changes: [Change<Day>]) -> Bool {

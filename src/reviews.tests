@@ -224,3 +224,23 @@ test "an acceptance is shown with its own request, and helps no other" with scen
     Mon 2026-06-01  Appeal received, with the review still pending
     """
 }
+
+test "a withdrawal restarts the clock on its own day, unless the request was late" with scenarios {
+  events = """
+    review requested: 2026-02-11
+    review withdrawn: 2026-02-14
+    review requested: 2026-02-19
+    review withdrawn: 2026-02-20
+    appeal received: 2026-02-23
+    """
+  expect rows_after_decision(usual_rules.replace("1 month", "3 open days"), events) == """
+    Wed 2026-02-11  Review requested on the last day
+    Sat 2026-02-14  Clock restarts: review withdrawn
+    Sun 2026-02-15    Closed: Sunday
+    Wed 2026-02-18  End of 3 open days after the review's end
+    Wed 2026-02-18  Deadline
+    Thu 2026-02-19  Review requested 1 day after the deadline
+    Fri 2026-02-20  Review withdrawn, with no restart as the request was late
+    Mon 2026-02-23  Appeal received 5 days after the deadline
+    """
+}

@@ -18,8 +18,8 @@ pub fn rows(tribunal: Tribunal, count: Count) -> List<Text> {
 
 fn gives_time(cause: Cause) -> Bool {
   match cause {
-    :decision(_) | :outcome(_) | :extension_until | :extension_by(_) => true
-    :request(_) | :acceptance | :barred_outcome(_) => false
+    :decision(_) | :outcome(_) | :withdrawal(_) | :extension_until | :extension_by(_) => true
+    :request(_) | :acceptance | :barred_outcome(_) | :barred_withdrawal(_) => false
   }
 }
 
@@ -45,9 +45,11 @@ fn cause_rows(tribunal: Tribunal, stage: Stage, in_force: Day?) -> List<Text> {
       title = "Clock restarts: review outcome"
       clock_rows(tribunal, title, delivery, tribunal.time_after_review, stage.end)
     }
+    :withdrawal(day) => restart_rows(tribunal, day, "withdrawn", stage.end)
     :barred_outcome(notice) => [
       row(notice.sent, "Review outcome sent by {notice.method.name}, {no_restart}"),
     ]
+    :barred_withdrawal(day) => [row(day, "Review withdrawn, {no_restart}")]
     :extension_until => [row(stage.end, "Extension granted until this day")]
     :extension_by(period) => {
       uncounted_rows(tribunal.closures, period, after_decision(in_force), :day_after, stage.end)
@@ -84,6 +86,15 @@ fn clock_rows(
     + delivery_rows(tribunal.closures, delivery)
     + uncounted_rows(tribunal.closures, period, delivery.day, tribunal.day_one, end)
     + [row(end, "End of {period.show()} {start}")]
+}
+
+// The rows from the end of a review that has no outcome to the end of the time that it gives.
+fn restart_rows(tribunal: Tribunal, ended: Day, how: Str, end: Day) -> List<Text> {
+  period = tribunal.time_after_review
+  start = if tribunal.day_one is :same_day { "starting with" } else { "after" }
+  [row(ended, "Clock restarts: review {how}")]
+    + uncounted_rows(tribunal.closures, period, ended, tribunal.day_one, end)
+    + [row(end, "End of {period.show()} {start} the review's end")]
 }
 
 fn delivery_rows(closures: Closures, delivery: Delivery) -> List<Text> {
