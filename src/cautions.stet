@@ -2,7 +2,7 @@
 // it.
 import time
 import ./closures { Closures }
-import ./counting { Count }
+import ./counting { Change, Count }
 import ./days { Day }
 import ./verdicts { Finding }
 
@@ -16,8 +16,12 @@ pub fn find(closures: Closures, finding: Finding) -> List<Text> {
       found.push_unique("Check the dates: the appeal is dated before the decision.")
     }
 
-    if timeline.changes.any(change => change is :outcome(outcome) and outcome.sent < decided) {
+    if timeline.changes.any(change => review_date(change) is some(day) and day < decided) {
       found.push_unique("Check the dates: a review is dated before the decision.")
+    }
+
+    if is_any_before_request(timeline.changes) {
+      found.push_unique("Check the dates: a review is dated before its request.")
     }
 
     // A missing closure can only make a deadline too early, so it only matters to a late appeal.
@@ -27,6 +31,26 @@ pub fn find(closures: Closures, finding: Finding) -> List<Text> {
   }
 
   found
+}
+
+fn review_date(change: Change<Day>) -> Day? {
+  match change {
+    :request(day) | :acceptance(day) | :withdrawal(day) => day
+    :outcome(notice) => notice.sent
+    :extension_until(_) | :extension_by(_) => none
+  }
+}
+
+fn is_any_before_request(changes: [Change<Day>]) -> Bool {
+  var open_since: Day? = none
+  for change in changes {
+    day = review_date(change) else continue
+    if open_since is some(requested) and day < requested { return true }
+    if change is :request(_) { open_since = day }
+    if counting.is_end(change) { open_since = none }
+  }
+
+  false
 }
 
 // Returns the first year of the count whose closures seem to be missing. It goes by the day on

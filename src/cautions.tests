@@ -16,6 +16,30 @@ test "an event before the decision is pointed out once" {
     == ["Check the dates: a review is dated before the decision."]
 }
 
+const before_decision = "Check the dates: a review is dated before the decision."
+const before_request = "Check the dates: a review is dated before its request."
+
+test "any of a review's dates is pointed out if it's before the decision or the request" {
+  expect cautions("2026-03-02", "2026-06-01", "review requested: 2026-03-01") == [before_decision]
+
+  event = each("late request accepted", "review outcome sent by post", "review withdrawn")
+  above = "review requested: 2026-03-10\n{event}"
+  expect cautions("2026-03-02", "2026-06-01", "{above}: 2026-03-10").is_empty()
+  expect cautions("2026-03-02", "2026-06-01", "{above}: 2026-03-10 or 2026-03-09")
+    == [before_request]
+  expect cautions("2026-03-02", "2026-06-01", "{above}: 2026-03-01")
+    == [before_decision, before_request]
+}
+
+test "an outcome isn't compared with an earlier review's request" {
+  events = """
+    review requested: 2026-03-10
+    review withdrawn: 2026-03-11
+    review outcome sent by post: 2026-03-09
+    """
+  expect cautions("2026-03-02", "2026-06-01", events).is_empty()
+}
+
 test "a late appeal in a year with no closures is pointed out" {
   expect cautions("2026-12-10", "2027-01-12")
     == ["Check the closures: none is listed as beginning in 2027."]

@@ -173,7 +173,7 @@ fn find_acceptance(below: [Change<Day>]) -> Day? {
   none
 }
 
-fn is_end(change: Change<Day>) -> Bool { change is :outcome(_) | :withdrawal(_) }
+pub fn is_end(change: Change<Day>) -> Bool { change is :outcome(_) | :withdrawal(_) }
 
 // Returns the last day of the time that follows a review.
 fn restart_clock(tribunal: Tribunal, ended: Day) -> Day {
