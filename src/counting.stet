@@ -24,9 +24,13 @@ pub data Delivery { notice: Notice<Day>, allowance_end: Day, day: Day }
 
 pub data Request { arrived: Day, accepted: Day? }
 
+// The period began on the day after `start`, and `day` is its last.
+pub data Lapse { start: Day, period: Period, day: Day }
+
 pub type Cause =
   | decision(Delivery)
   | request(Request)
+  | lapse(Request, Lapse)  // a request whose review has no recorded end
   | acceptance
   | outcome(Delivery)
   | withdrawal(Day)
@@ -135,8 +139,7 @@ fn apply(
 
   closures = tribunal.closures
   (cause, end, review_after) = match change {
-    :request(arrived) =>
-      open_review(Request { arrived, accepted: find_acceptance(below) }, in_force)
+    :request(arrived) => open_review(tribunal, arrived, below, in_force)
     :acceptance(_) => (Cause.acceptance, in_force, review)
     :outcome(notice) if review is :barred => (Cause.barred_outcome(notice), in_force, Review.over)
     :outcome(notice) => {
@@ -153,8 +156,22 @@ fn apply(
   Stage { cause, end, deadline: closures.first_open(max(end, in_force)), review: review_after }
 }
 
-fn open_review(request: Request, in_force: Day) -> (Cause, Day, Review) {
-  (:request(request), in_force, if request.counts(in_force) { :pending } else { :barred })
+fn open_review(
+  tribunal: Tribunal,
+  arrived: Day,
+  below: [Change<Day>],
+  in_force: Day,
+) -> (Cause, Day, Review) {
+  request = Request { arrived, accepted: find_acceptance(below) }
+  if not request.counts(in_force) { return (:request(request), in_force, :barred) }
+
+  if tribunal.review_lapse is some(period) and not below.any(change => is_end(change)) {
+    start = max(arrived, request.accepted else arrived)
+    day = period.end(start, :day_after, tribunal.closures)
+    return (:lapse(request, Lapse { start, period, day }), restart_clock(tribunal, day), :over)
+  }
+
+  (:request(request), in_force, :pending)
 }
 
 fn Request.counts(self, in_force: Day) -> Bool { @arrived <= in_force or @accepted is not none }
@@ -248,7 +265,14 @@ spec fn standing_after_one(
       ..start,
       review: :barred,
     }
-    :request(_) => Standing { ..start, review: :pending }
+    :request(arrived) => if tribunal.review_lapse is some(period) and not has_end(below) {
+      start.restarted(
+        tribunal,
+        period.last_day(lapse_start(arrived, below), :day_after, tribunal.closures),
+      )
+    } else {
+      Standing { ..start, review: :pending }
+    }
     :acceptance(_) => start
     :outcome(_) | :withdrawal(_) if start.review is :barred => Standing { ..start, review: :over }
     :outcome(notice) => start.restarted(tribunal, delivery_day(tribunal, notice))
@@ -257,6 +281,14 @@ spec fn standing_after_one(
     :extension_by(period) =>
       start.extended(tribunal, period.last_day(start.deadline, :day_after, tribunal.closures))
   }
+}
+
+spec fn has_end(changes: [Change<Day>]) -> Bool {
+  any change in changes { change is :outcome(_) | :withdrawal(_) }
+}
+
+spec fn lapse_start(arrived: Day, below: [Change<Day>]) -> Day {
+  if acceptance_in(below) is some(accepted) and accepted > arrived { accepted } else { arrived }
 }
 
 spec fn acceptance_in(below: [Change<Day>]) -> Day? {
@@ -326,15 +358,7 @@ spec fn Stage.follows_change(
 ) -> Bool {
   closures = tribunal.closures
   is_counted = match change {
-    :request(arrived) => @cause is :request(shown)
-      and shown == Request { arrived, accepted: acceptance_in(below) }
-      and @end == in_force
-      and @review
-        == if arrived > in_force and shown.accepted is none {
-          Review.barred
-        } else {
-          Review.pending
-        }
+    :request(arrived) => @follows_request(tribunal, arrived, below, in_force)
     :acceptance(_) => @cause is :acceptance and @end == in_force and @review == review
     :outcome(notice) if review is :barred =>
       @cause == :barred_outcome(notice) and @end == in_force and @review is :over
@@ -352,6 +376,30 @@ spec fn Stage.follows_change(
   }
 
   is_counted and closures.is_first_open(@deadline, max(@end, in_force))
+}
+
+spec fn Stage.follows_request(
+  self,
+  tribunal: Tribunal,
+  arrived: Day,
+  below: [Change<Day>],
+  in_force: Day,
+) -> Bool {
+  request = Request { arrived, accepted: acceptance_in(below) }
+  if arrived > in_force and request.accepted is none {
+    return @cause == :request(request) and @end == in_force and @review is :barred
+  }
+
+  if tribunal.review_lapse is some(period) and not has_end(below) {
+    return @cause is :lapse(shown, lapse)
+      and shown == request
+      and lapse.start == lapse_start(arrived, below)
+      and lapse.period == period
+      and period.ends_on(lapse.day, lapse.start, :day_after, tribunal.closures)
+      and @restarts_on(tribunal, lapse.day)
+  }
+
+  @cause == :request(request) and @end == in_force and @review is :pending
 }
 
 spec fn Stage.restarts_on(self, tribunal: Tribunal, ended: Day) -> Bool {

@@ -32,10 +32,6 @@ spec fn is_extension(change: Change<Day>) -> Bool {
   change is :extension_until(_) | :extension_by(_)
 }
 
-spec fn has_end(changes: [Change<Day>]) -> Bool {
-  any change in changes { change is :outcome(_) | :withdrawal(_) }
-}
-
 spec fn leaves_none_open(changes: [Change<Day>]) -> Bool {
   first = changes.first() else return true
   (first is not :request(_) or has_end(changes[1..])) and leaves_none_open(changes[1..])
@@ -61,7 +57,8 @@ proof fn ignores_below(
   other: [Change<Day>],
   start: Standing,
 ) {
-  require leaves_none_open(above) or acceptance_in(below) == acceptance_in(other)
+  require leaves_none_open(above)
+    or (acceptance_in(below) == acceptance_in(other) and has_end(below) == has_end(other))
   claim standing_after_part(tribunal, above, below, start)
     == standing_after_part(tribunal, above, other, start)
 }

@@ -244,3 +244,251 @@ test "a withdrawal restarts the clock on its own day, unless the request was lat
     Mon 2026-02-23  Appeal received 5 days after the deadline
     """
 }
+
+const lapsing_rules = usual_rules + "\nreview lapses after: 45 days"
+
+test "a review lapses only if no end is recorded" with scenarios {
+  events = """
+    case: Lapsed
+    decision sent by email: 2026-01-12
+    review requested: 2026-01-28
+    appeal received: 2026-04-15
+
+    case: Accepted, lapsed and extended
+    decision sent by email: 2026-01-12
+    review requested: 2026-02-16
+    late request accepted: 2026-02-24
+    extension by: 14 days
+    appeal received: 2026-05-25
+
+    case: Slow outcome
+    decision sent by email: 2026-01-12
+    review requested: 2026-01-28
+    review outcome sent by email: 2026-06-01
+    appeal received: 2026-07-01
+    """
+  printed = """
+    Case Lapsed: LATE
+      Mon 2026-01-12  Decision sent by email
+      Mon 2026-01-12  Counts as delivered on the day that it was sent
+      Wed 2026-02-11  End of 30 days after delivery
+      Wed 2026-02-11  Deadline
+      Wed 2026-01-28  Review requested 14 days before the deadline
+      Sat 2026-03-14  Clock restarts: review lapsed after 45 days
+      Tue 2026-04-14  End of 1 month after the review's end
+      Tue 2026-04-14  Deadline
+      Wed 2026-04-15  Appeal received 1 day after the deadline
+
+    Case Accepted, lapsed and extended: IN TIME
+      Mon 2026-01-12  Decision sent by email
+      Mon 2026-01-12  Counts as delivered on the day that it was sent
+      Wed 2026-02-11  End of 30 days after delivery
+      Wed 2026-02-11  Deadline
+      Mon 2026-02-16  Review requested 5 days after the deadline
+      Tue 2026-02-24  Late request accepted
+      Fri 2026-04-10  Clock restarts: review lapsed after 45 days
+      Sun 2026-05-10  End of 1 month after the review's end
+      Sun 2026-05-10    Closed: Sunday
+      Mon 2026-05-11  Deadline, moved to the next open day
+      Mon 2026-05-25  End of an extension by 14 days
+      Mon 2026-05-25  Deadline
+      Mon 2026-05-25  Appeal received on the last day
+
+    Case Slow outcome: IN TIME
+      Mon 2026-01-12  Decision sent by email
+      Mon 2026-01-12  Counts as delivered on the day that it was sent
+      Wed 2026-02-11  End of 30 days after delivery
+      Wed 2026-02-11  Deadline
+      Wed 2026-01-28  Review requested 14 days before the deadline
+      Mon 2026-06-01  Clock restarts: review outcome sent by email
+      Mon 2026-06-01  Counts as delivered on the day that it was sent
+      Wed 2026-07-01  End of 1 month after delivery
+      Wed 2026-07-01  Deadline
+      Wed 2026-07-01  Appeal received on the last day
+    """
+  expect run_on(lapsing_rules, events) == CommandResult { stdout: printed + "\n" }
+}
+
+const strict_rules = """
+  time to appeal: 30 days
+  time after review: 14 days
+  review lapses after: 5 open days
+  day one: the day of delivery
+  closed on: Saturday, Sunday
+  delivery by email: same day
+  """
+
+test "day one applies to the time after a review's end, but not to its lapse" with scenarios {
+  events = """
+    case: Withdrawn
+    decision sent by email: 2026-03-02
+    review requested: 2026-03-30
+    review withdrawn: 2026-04-08
+    appeal received: 2026-04-21
+
+    case: Withdrawn early
+    decision sent by email: 2026-03-02
+    review requested: 2026-03-04
+    review withdrawn: 2026-03-03
+    appeal received: 2026-03-31
+
+    case: Late and withdrawn
+    decision sent by email: 2026-03-02
+    review requested: 2026-04-01
+    review withdrawn: 2026-04-08
+    appeal received: 2026-04-21
+
+    case: Lapsed over Easter
+    decision sent by email: 2026-03-02
+    review requested: 2026-03-31
+    appeal received: 2026-04-23
+    """
+  printed = """
+    Case Withdrawn: IN TIME
+      Mon 2026-03-02  Decision sent by email
+      Mon 2026-03-02  Counts as delivered on the day that it was sent
+      Tue 2026-03-31  End of 30 days starting with the day of delivery
+      Tue 2026-03-31  Deadline
+      Mon 2026-03-30  Review requested 1 day before the deadline
+      Wed 2026-04-08  Clock restarts: review withdrawn
+      Tue 2026-04-21  End of 14 days starting with the review's end
+      Tue 2026-04-21  Deadline
+      Tue 2026-04-21  Appeal received on the last day
+
+    Case Withdrawn early: IN TIME
+      Check the dates: a review is dated before its request.
+      Mon 2026-03-02  Decision sent by email
+      Mon 2026-03-02  Counts as delivered on the day that it was sent
+      Tue 2026-03-31  End of 30 days starting with the day of delivery
+      Tue 2026-03-31  Deadline
+      Wed 2026-03-04  Review requested 27 days before the deadline
+      Tue 2026-03-03  Clock restarts: review withdrawn
+      Mon 2026-03-16  End of 14 days starting with the review's end
+      Tue 2026-03-31  Deadline unchanged, as it was already later
+      Tue 2026-03-31  Appeal received on the last day
+
+    Case Late and withdrawn: LATE
+      Mon 2026-03-02  Decision sent by email
+      Mon 2026-03-02  Counts as delivered on the day that it was sent
+      Tue 2026-03-31  End of 30 days starting with the day of delivery
+      Tue 2026-03-31  Deadline
+      Wed 2026-04-01  Review requested 1 day after the deadline
+      Wed 2026-04-08  Review withdrawn, with no restart as the request was late
+      Tue 2026-04-21  Appeal received 21 days after the deadline
+
+    Case Lapsed over Easter: LATE
+      Mon 2026-03-02  Decision sent by email
+      Mon 2026-03-02  Counts as delivered on the day that it was sent
+      Tue 2026-03-31  End of 30 days starting with the day of delivery
+      Tue 2026-03-31  Deadline
+      Tue 2026-03-31  Review requested on the last day
+      Fri 2026-04-03    Closed: Good Friday
+      Sat 2026-04-04    Closed: Saturday
+      Sun 2026-04-05    Closed: Sunday
+      Mon 2026-04-06    Closed: Easter Monday
+      Thu 2026-04-09  Clock restarts: review lapsed after 5 open days
+      Wed 2026-04-22  End of 14 days starting with the review's end
+      Wed 2026-04-22  Deadline
+      Thu 2026-04-23  Appeal received 1 day after the deadline
+    """
+  expect run_on(strict_rules, events) == CommandResult { stdout: printed + "\n" }
+}
+
+test "reviews may follow each other, but their events have to be in order" with scenarios {
+  events = """
+    case: Two reviews
+    decision sent by email: 2026-01-12
+    review requested: 2026-02-02
+    review outcome sent by email: 2026-03-10
+    review requested: 2026-04-09
+    review outcome sent by email: 2026-05-05
+    appeal received: 2026-06-05
+
+    case: Asked twice
+    decision sent by email: 2026-01-12
+    review requested: 2026-01-20
+    review requested: 2026-01-27
+    appeal received: 2026-02-02
+
+    case: Nothing to withdraw
+    decision sent by email: 2026-01-12
+    review withdrawn: 2026-01-20
+    appeal received: 2026-02-02
+
+    case: Accepted after the end
+    decision sent by email: 2026-01-12
+    review requested: 2026-02-16
+    review outcome sent by email: 2026-03-10
+    late request accepted: 2026-03-11
+    appeal received: 2026-04-10
+
+    case: Accepted twice
+    decision sent by email: 2026-01-12
+    review requested: 2026-02-16
+    late request accepted: 2026-02-17
+    late request accepted: 2026-02-18
+    appeal received: 2026-04-10
+    """
+  printed = """
+    Case Two reviews: IN TIME
+      Mon 2026-01-12  Decision sent by email
+      Mon 2026-01-12  Counts as delivered on the day that it was sent
+      Wed 2026-02-11  End of 30 days after delivery
+      Wed 2026-02-11  Deadline
+      Mon 2026-02-02  Review requested 9 days before the deadline
+      Tue 2026-03-10  Clock restarts: review outcome sent by email
+      Tue 2026-03-10  Counts as delivered on the day that it was sent
+      Fri 2026-04-10  End of 1 month after delivery
+      Fri 2026-04-10  Deadline
+      Thu 2026-04-09  Review requested 1 day before the deadline
+      Tue 2026-05-05  Clock restarts: review outcome sent by email
+      Tue 2026-05-05  Counts as delivered on the day that it was sent
+      Fri 2026-06-05  End of 1 month after delivery
+      Fri 2026-06-05  Deadline
+      Fri 2026-06-05  Appeal received on the last day
+    """
+  refusals = """
+    in-time: cases:12: a review is already open, so case "Asked twice" has no verdict
+    in-time: cases:17: no review is open, so case "Nothing to withdraw" has no verdict
+    in-time: cases:24: no review is open, so case "Accepted after the end" has no verdict
+    in-time: cases:31: the request has already been accepted, so case "Accepted twice" has no verdict
+    """
+  expect run_on(lapsing_rules, events)
+    == CommandResult { stdout: printed + "\n", stderr: refusals + "\n", exit_code: 1 }
+}
+
+test "an acceptance puts off the lapse even if the request was in time" with scenarios {
+  events = """
+    review requested: 2026-02-02
+    extension by: 7 days
+    late request accepted: 2026-02-24
+    appeal received: 2026-05-18
+    """
+  expect rows_after_decision(lapsing_rules, events) == """
+    Mon 2026-02-02  Review requested 9 days before the deadline
+    Tue 2026-02-24  Late request accepted
+    Fri 2026-04-10  Clock restarts: review lapsed after 45 days
+    Sun 2026-05-10  End of 1 month after the review's end
+    Sun 2026-05-10    Closed: Sunday
+    Mon 2026-05-11  Deadline, moved to the next open day
+    Mon 2026-05-18  End of an extension by 7 days
+    Mon 2026-05-18  Deadline
+    Mon 2026-05-18  Appeal received on the last day
+    """
+}
+
+test "a review at the calendar's end is refused only if it has to be counted" with scenarios {
+  end = each("", "review withdrawn: 9999-12-31", "review outcome sent by post: 9999-12-31")
+  late = """
+    case: A
+    decision sent by email: 2026-01-12
+    appeal received: 2026-02-12
+    review requested: 9999-12-30
+
+    """
+  expect run_on(lapsing_rules, late + end).stdout.starts_with("Case A: LATE\n")
+  expect run_on(lapsing_rules, "{late}late request accepted: 9999-12-30\n{end}") == CommandResult {
+    exit_code: 1,
+    stderr: "in-time: cases:1: the counting runs past the year 9999, so case \"A\" has no verdict\n",
+  }
+}

@@ -14,13 +14,21 @@ pub data Method {
 pub data Tribunal {
   time_to_appeal: Period,
   time_after_review: Period,
-  day_one: DayOne,  // for those two periods
+  day_one: DayOne,               // for those two periods
+  review_lapse: Period? = none,  // none if a review stays pending until it's ended
   methods: List<Method>,
   closures: Closures,
 }
 
 const method_prefix = "delivery by "
-const other_keys: List<Text> = ["time to appeal", "time after review", "day one", "closed on"]
+
+const other_keys: List<Text> = [
+  "time to appeal",
+  "time after review",
+  "review lapses after",
+  "day one",
+  "closed on",
+]
 
 pub fn parse(text: Str, take listed: List<Closure>) -> Tribunal {
   claim if succeeds {
@@ -35,17 +43,20 @@ pub fn parse(text: Str, take listed: List<Closure>) -> Tribunal {
 
   prove every line in rules {
     line.key.starts_with(method_prefix)
-      or line.key is "time to appeal" | "time after review" | "day one" | "closed on"
+      or line.key is "time to appeal" | "time after review" | "review lapses after" | "day one"
+        | "closed on"
   }
 
   if methods.is_empty() { fail missing("delivery by METHOD") }
 
   to_appeal = required(rules, "time to appeal")
   after_review = lines.find(rules, "time after review") else to_appeal
+  lapse = lines.find(rules, "review lapses after")
   Tribunal {
     time_to_appeal: periods.parse(to_appeal, to_appeal.value),
     time_after_review: periods.parse(after_review, after_review.value),
     day_one: parse_day_one(required(rules, "day one")),
+    review_lapse: if lapse is some(line) { periods.parse(line, line.value) } else { none },
     methods,
     closures: Closures { weekdays: parse_weekdays(required(rules, "closed on")), listed },
   }
@@ -58,6 +69,7 @@ pub spec fn Tribunal.is_stated_by(self, rules: [Line]) -> Bool {
     and has_key(rules, "day one")
     and has_key(rules, "closed on")
     and (has_key(rules, "time after review") or @time_after_review == @time_to_appeal)
+    and (has_key(rules, "review lapses after") or @review_lapse is none)
     and are_stated_by(@methods, rules)
 }
 
@@ -65,6 +77,7 @@ spec fn Tribunal.follows(self, line: Line) -> Bool {
   match line.key {
     "time to appeal" => @time_to_appeal.is_written_as(line.value)
     "time after review" => @time_after_review.is_written_as(line.value)
+    "review lapses after" => @review_lapse is some(period) and period.is_written_as(line.value)
     "day one" => lines.normalized(line.value) == match @day_one {
       :day_after => "the day after delivery"
       :same_day => "the day of delivery"

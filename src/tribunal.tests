@@ -47,6 +47,14 @@ fn refusal(words: Str, changed: Str) -> Text {
   "accepted"
 }
 
+test "a review may lapse after one period" {
+  lapse = "review lapses after: 45 days\n"
+  expect parse(lapse + usual_rules, []).review_lapse == Period { amount: 45, unit: :days }
+  expect refusal("day one", "{lapse}{lapse}day one") == `4: "review lapses after" is given twice`
+  expect refusal("day one", "review lapses after: never\nday one")
+    == `3: "never" isn't a period of 1 or more days, open days or months`
+}
+
 test "a rule that's missing is refused, and not guessed" {
   key = each("time to appeal", "day one", "closed on")
   expect refusal(key, "#") == "0: there's no \"{key}\" line"

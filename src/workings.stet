@@ -18,7 +18,12 @@ pub fn rows(tribunal: Tribunal, count: Count) -> List<Text> {
 
 fn gives_time(cause: Cause) -> Bool {
   match cause {
-    :decision(_) | :outcome(_) | :withdrawal(_) | :extension_until | :extension_by(_) => true
+    :decision(_)
+      | :lapse(_, _)
+      | :outcome(_)
+      | :withdrawal(_)
+      | :extension_until
+      | :extension_by(_) => true
     :request(_) | :acceptance | :barred_outcome(_) | :barred_withdrawal(_) => false
   }
 }
@@ -40,6 +45,9 @@ fn cause_rows(tribunal: Tribunal, stage: Stage, in_force: Day?) -> List<Text> {
       clock_rows(tribunal, "Decision", delivery, tribunal.time_to_appeal, stage.end)
     }
     :request(request) => request_rows(request, after_decision(in_force))
+    :lapse(request, lapse) => request_rows(request, after_decision(in_force))
+      + uncounted_rows(tribunal.closures, lapse.period, lapse.start, :day_after, lapse.day)
+      + restart_rows(tribunal, lapse.day, "lapsed after {lapse.period.show()}", stage.end)
     :acceptance => []  // Its row is straight below its request's.
     :outcome(delivery) => {
       title = "Clock restarts: review outcome"
