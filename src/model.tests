@@ -19,8 +19,15 @@ type Route = post | email | courier
 data Allowance { length: Length?, moves: Bool }
 data Sending { route: Route, accounts: Accounts }
 
-type Happening = review(Sending) | until(Accounts) | by(Length)
-type Happenings = List<Happening> where it.size <= 3
+type Happening =
+  | request(Accounts)
+  | acceptance(Accounts)
+  | review(Sending)
+  | withdrawal(Accounts)
+  | until(Accounts)
+  | by(Length)
+
+type Happenings = List<Happening> where it.size <= 10
 
 // With `more_days`, it's written as a range.
 data Holiday { offset: Offset, more_days: MoreDays? }
@@ -38,6 +45,7 @@ const weekday_names: List<Text> = [
 data World {
   to_appeal: Length,
   after_review: Length?,
+  lapse: Length?,
   counts_delivery_day: Bool,
   allowances: [Allowance; 3],  // one for each route
   closed_weekdays: ClosedWeekdays,
@@ -89,7 +97,7 @@ fn World.last_day(self, length: Length, start: Date, counts_start: Bool) -> Date
 fn month_number(date: Date) -> Int { date.year * 12 + date.month }
 
 // A count in progress, with the rows that show it.
-data Sheet { rows: List<Text>, deadline: Date }
+data Sheet { rows: List<Text>, deadline: Date, is_pending: Bool = false }
 
 fn Sheet.add(edit self, date: Date, words: Str) { @rows.push("{shown(date)}  {words}") }
 
@@ -156,24 +164,101 @@ fn Sheet.give_time(edit self, world: World, end: Date, words: Str) {
   )
 }
 
-// `dates` has one date for the decision, and one for each review and each extension until a day.
-fn World.sheet(self, dates: [Date]) -> Sheet {
-  var sheet = Sheet { rows: [], deadline: calendar_start }, used = 1
-  sheet.run_clock(self, "Decision", @decision.route, dates[0], @to_appeal)
-  for happening in @happenings {
+fn Sheet.restart(edit self, world: World, ended: Date, how: Str) {
+  length = world.after_review else world.to_appeal
+  @add(ended, "Clock restarts: review {how}")
+  end = @count(world, length, ended, world.counts_delivery_day)
+  start = if world.counts_delivery_day { "starting with" } else { "after" }
+  @give_time(world, end, "End of {length.written()} {start} the review's end")
+}
+
+fn Sheet.margin(self, date: Date) -> Text {
+  days_late = date.day_number() - @deadline.day_number()
+  match days_late {
+    0 => "on the last day"
+    _ if days_late > 0 => "{days_late.with_noun("day")} after the deadline"
+    else => "{(-days_late).with_noun("day")} before the deadline"
+  }
+}
+
+// A review that was asked for, as the positions of its happenings.
+data Asking { request: Int, acceptance: Int? = none, end: Int? = none }
+
+// Returns none if a happening is out of order.
+fn askings(happenings: [Happening]) -> List<Asking>? {
+  var found = List<Asking>()
+  for at, happening in happenings {
+    is_open = found.last() is some(latest) and latest.end is none
     match happening {
+      :request(_) if not is_open => found.push(Asking { request: at })
+      :acceptance(_) if is_open and found[found.size - 1].acceptance is none =>
+        found[found.size - 1].acceptance = at
+      :review(_) | :withdrawal(_) if is_open => found[found.size - 1].end = at
+      :request(_) | :acceptance(_) | :withdrawal(_) => return none
+      :review(_) | :until(_) | :by(_) => {}
+    }
+  }
+
+  found
+}
+
+fn World.askings(self) -> List<Asking> { askings(@happenings) else panic("they're in order") }
+
+// `dates` has one date for the decision, and one for each happening that has a date.
+fn World.date_at(self, at: Int, dates: [Date]) -> Date {
+  dates[1 + @happenings[..at].count(above => above is not :by(_))]
+}
+
+// Returns whether the request counts.
+fn Sheet.ask(edit self, world: World, asking: Asking, dates: [Date]) -> Bool {
+  var start = world.date_at(asking.request, dates)
+  @add(start, "Review requested {@margin(start)}")
+  if asking.acceptance is some(at) {
+    accepted = world.date_at(at, dates)
+    @add(accepted, "Late request accepted")
+    if accepted > start { start = accepted }
+  } else if start > @deadline {
+    return false
+  }
+
+  if asking.end is not none { return true }
+  match world.lapse {
+    some(length) => {
+      lapsed = @count(world, length, start, false)
+      @restart(world, lapsed, "lapsed after {length.written()}")
+    }
+    none => @is_pending = true
+  }
+
+  true
+}
+
+fn World.sheet(self, dates: [Date]) -> Sheet {
+  var sheet = Sheet { rows: [], deadline: calendar_start }, idle_end: Int? = none
+  sheet.run_clock(self, "Decision", @decision.route, dates[0], @to_appeal)
+  no_restart = "with no restart as the request was late"
+  for at, happening in @happenings {
+    match happening {
+      :request(_) => {
+        asking = @askings().first_where(asked => asked.request == at) else panic("it's listed")
+        if not sheet.ask(self, asking, dates) { idle_end = asking.end }
+      }
+      :acceptance(_) => {}
+      :review(sent) if idle_end == at =>
+        sheet.add(@date_at(at, dates), "Review outcome sent by {sent.route.name}, {no_restart}")
       :review(sent) => {
         title = "Clock restarts: review outcome"
-        sheet.run_clock(self, title, sent.route, dates[used], @after_review else @to_appeal)
+        sheet.run_clock(self, title, sent.route, @date_at(at, dates), @after_review else @to_appeal)
       }
-      :until(_) => sheet.give_time(self, dates[used], "Extension granted until this day")
+      :withdrawal(_) if idle_end == at =>
+        sheet.add(@date_at(at, dates), "Review withdrawn, {no_restart}")
+      :withdrawal(_) => sheet.restart(self, @date_at(at, dates), "withdrawn")
+      :until(_) => sheet.give_time(self, @date_at(at, dates), "Extension granted until this day")
       :by(length) => {
         end = sheet.count(self, length, sheet.deadline, false)
         sheet.give_time(self, end, "End of an extension by {length.written()}")
       }
     }
-
-    if happening is not :by(_) { used += 1 }
   }
 
   sheet
@@ -223,6 +308,7 @@ fn World.rules_file(self) -> Text {
 
     """
   if @after_review is some(length) { file.add("time after review: {length.written()}\n") }
+  if @lapse is some(length) { file.add("review lapses after: {length.written()}\n") }
   for route in Route.all {
     allowance = @allowances[Int(route)]
     moves = if allowance.moves { ", or the next open day" } else { "" }
@@ -246,6 +332,9 @@ fn World.cases_file(self) -> Text {
   var file = "case: A\ndecision sent by {@decision.route.name}: {written(@decision.accounts)}\n"
   for happening in @happenings {
     file.add(match happening {
+      :request(arrived) => "review requested: {written(arrived)}\n"
+      :acceptance(accepted) => "late request accepted: {written(accepted)}\n"
+      :withdrawal(withdrawn) => "review withdrawn: {written(withdrawn)}\n"
       :review(sent) => "review outcome sent by {sent.route.name}: {written(sent.accounts)}\n"
       :until(granted) => "extension until: {written(granted)}\n"
       :by(length) => "extension by: {length.written()}\n"
@@ -279,6 +368,9 @@ fn World.lines_before_appeal(self) -> List<Dated> {
   var found: List<Dated> = [Dated("decision sent by {@decision.route.name}", 2, @decision.accounts)]
   for at, happening in @happenings {
     match happening {
+      :request(arrived) => found.push(Dated("review requested", 3 + at, arrived))
+      :acceptance(accepted) => found.push(Dated("late request accepted", 3 + at, accepted))
+      :withdrawal(withdrawn) => found.push(Dated("review withdrawn", 3 + at, withdrawn))
       :review(sent) =>
         found.push(Dated("review outcome sent by {sent.route.name}", 3 + at, sent.accounts))
       :until(granted) => found.push(Dated("extension until", 3 + at, granted))
@@ -295,22 +387,23 @@ fn World.dated_lines(self) -> List<Dated> {
 }
 
 // One version of each date, and what comes of it.
-data Telling { dates: List<Date>, sheet: Sheet, days_late: Int }
+data Telling { dates: List<Date>, sheet: Sheet }
 
-fn Telling.is_late(self) -> Bool { @days_late > 0 }
+fn Telling.is_late(self) -> Bool {
+  not @sheet.is_pending and @dates[@dates.size - 1] > @sheet.deadline
+}
 
 fn World.telling(self, dates: [Date]) -> Telling {
   var sheet = @sheet(dates)
   received = dates[dates.size - 1]
-  days_late = received.day_number() - sheet.deadline.day_number()
-  margin = match days_late {
-    0 => "on the last day"
-    _ if days_late > 0 => "{days_late.with_noun("day")} after the deadline"
-    else => "{(-days_late).with_noun("day")} before the deadline"
+  timing = if sheet.is_pending {
+    ", with the review still pending"
+  } else {
+    " {sheet.margin(received)}"
   }
 
-  sheet.add(received, "Appeal received {margin}")
-  Telling { dates, sheet, days_late }
+  sheet.add(received, "Appeal received{timing}")
+  Telling { dates, sheet }
 }
 
 fn World.cautions(self, tellings: [Telling]) -> List<Text> {
@@ -320,6 +413,15 @@ fn World.cautions(self, tellings: [Telling]) -> List<Text> {
     for (position, event) in [(dated_lines.size - 1, "the appeal")] + reviews(dated_lines) {
       if telling.dates[position] < telling.dates[0] {
         found.push_unique("  Check the dates: {event} is dated before the decision.")
+      }
+    }
+
+    for asking in @askings() {
+      requested = @date_at(asking.request, telling.dates)
+      if [asking.acceptance, asking.end].any(
+        place => place is some(at) and @date_at(at, telling.dates) < requested
+      ) {
+        found.push_unique("  Check the dates: a review is dated before its request.")
       }
     }
 
@@ -336,7 +438,9 @@ fn World.cautions(self, tellings: [Telling]) -> List<Text> {
 fn reviews(dated_lines: [Dated]) -> List<(Int, Text)> {
   var found = List<(Int, Text)>()
   for position, dated in dated_lines {
-    if dated.name.contains("review") { found.push((position, "a review")) }
+    if dated.name.contains("review") or dated.name.contains("request") {
+      found.push((position, "a review"))
+    }
   }
 
   found
@@ -414,8 +518,31 @@ fn expect_model_report(world: World) {
   })
 }
 
+fn Happening.undisputed(self) -> Happening {
+  match self {
+    :request(accounts) => :request([accounts[0]])
+    :acceptance(accounts) => :acceptance([accounts[0]])
+    :review(sent) => :review(Sending { ..sent, accounts: [sent.accounts[0]] })
+    :withdrawal(accounts) => :withdrawal([accounts[0]])
+    :until(accounts) => :until([accounts[0]])
+    :by(length) => :by(length)
+  }
+}
+
+// Leaves out what would be refused. Only the first three keep their disputes, or the model would
+// take too long.
+fn in_order(drawn: Happenings) -> Happenings {
+  var kept = List<Happening>()
+  for happening in drawn {
+    if askings(kept + [happening]) is none { continue }
+    kept.push(if kept.size < 3 { happening } else { happening.undisputed() })
+  }
+
+  kept
+}
+
 test "the command prints just what the model does" (world: World) with scenarios {
-  expect_model_report(world)
+  expect_model_report(World { ..world, happenings: in_order(world.happenings) })
 }
 
 fn dispute(first: Offset, second: Offset) -> Accounts {
@@ -428,6 +555,7 @@ test "the right ones of five disputes are said to matter" with scenarios {
   expect_model_report(World {
     to_appeal: :days(10),
     after_review: :open_days(5),
+    lapse: none,
     counts_delivery_day: false,
     allowances: [
       Allowance { length: :open_days(2), moves: false },
