@@ -124,6 +124,7 @@ fn apply(
   in_force: Day,
   review: Review,
 ) -> Stage {
+  proved require tribunal.closures.is_open(in_force)
   claim if succeeds {
     result.follows_change(tribunal, change, below, in_force, review)
   }
@@ -219,7 +220,7 @@ fn deliver(tribunal: Tribunal, notice: Notice<Day>) -> Delivery {
 
 // The deadline as a value, which is `past_calendar` if it can't be counted.
 
-pub spec data Standing { deadline: Int, review: Review }
+pub spec data Standing { deadline: Int, review: Review } where deadline <= past_calendar
 
 pub spec fn Standing.makes_late(self, received: Day) -> Bool {
   @review is not :pending and received > @deadline
@@ -244,7 +245,7 @@ spec fn standing_after_all(
   changes: [Change<Day>],
   start: Standing,
 ) -> Standing {
-  claim min(start.deadline, past_calendar) <= result.deadline <= max(start.deadline, past_calendar)
+  claim start.deadline <= result.deadline
 
   first = changes.first() else return start
   standing_after_all(

@@ -21,6 +21,7 @@ pub proof fn no_change_costs_time(
   counts_in_turn(tribunal, earlier, later, first)
   counts_in_turn(tribunal, earlier, [extra] + later, first)
   ignores_below(tribunal, earlier, later, [extra] + later, first)
+  if leaves_none_open(earlier) { is_over_after(tribunal, earlier, later, first) }
   changes_keep_order(tribunal, later, reached, standing_after_one(tribunal, extra, later, reached))
 }
 
@@ -61,6 +62,42 @@ proof fn ignores_below(
     or (acceptance_in(below) == acceptance_in(other) and has_end(below) == has_end(other))
   claim standing_after_part(tribunal, above, below, start)
     == standing_after_part(tribunal, above, other, start)
+
+  if above.first() is some(first) {
+    finds_same_acceptance(above[1..], below, other)
+    ignores_below(
+      tribunal,
+      above[1..],
+      below,
+      other,
+      standing_after_one(tribunal, first, above[1..] + below, start),
+    )
+  }
+}
+
+proof fn finds_same_acceptance(above: [Change<Day>], below: [Change<Day>], other: [Change<Day>]) {
+  claim if has_end(above) or acceptance_in(below) == acceptance_in(other) {
+    acceptance_in(above + below) == acceptance_in(above + other)
+  }
+}
+
+proof fn is_over_after(
+  tribunal: Tribunal,
+  above: [Change<Day>],
+  below: [Change<Day>],
+  start: Standing,
+) {
+  require leaves_none_open(above), start.review is :over or has_end(above)
+  claim standing_after_part(tribunal, above, below, start).review is :over
+
+  if above.first() is some(first) {
+    is_over_after(
+      tribunal,
+      above[1..],
+      below,
+      standing_after_one(tribunal, first, above[1..] + below, start),
+    )
+  }
 }
 
 proof fn counts_in_turn(
