@@ -86,11 +86,21 @@ pub fn count(tribunal: Tribunal, timeline: Timeline<Day>) -> Count {
     }
   }
 
+  // Nor is one that arrives by the day on which a review restarts the clock.
+  claim if succeeds {
+    every stage in result.stages {
+      if restart_day(stage.cause) is some(day) and timeline.received <= day { not result.is_late() }
+    }
+  }
+
   first = start_clock(tribunal, timeline.decision)
   var stages: List<Stage> = [first], deadline = first.deadline, review = first.review
   for at, change in timeline.changes {
     invariant standing_after_all(tribunal, timeline.changes[at..], Standing { deadline, review })
       == expected
+    invariant every stage in stages {
+      if restart_day(stage.cause) is some(day) { day <= deadline }
+    }
 
     stage = apply(tribunal, change, timeline.changes[at + 1..], deadline, review)
     deadline = stage.deadline
@@ -99,6 +109,15 @@ pub fn count(tribunal: Tribunal, timeline: Timeline<Day>) -> Count {
   }
 
   Count { timeline, stages, deadline, review }
+}
+
+spec fn restart_day(cause: Cause) -> Day? {
+  match cause {
+    :lapse(_, lapse) => lapse.day
+    :outcome(delivery) => delivery.day
+    :withdrawal(day) => day
+    else => none
+  }
 }
 
 fn start_clock(tribunal: Tribunal, decision: Notice<Day>) -> Stage {
@@ -130,6 +149,7 @@ fn apply(
   }
 
   claim if succeeds { result.deadline >= in_force }
+  claim if succeeds and restart_day(result.cause) is some(day) { result.end >= day }
   spec expected =
     standing_after_one(tribunal, change, below, Standing { deadline: in_force, review })
   claim if expected.deadline <= days.last_day {
