@@ -201,9 +201,7 @@ fn Request.counts(self, in_force: Day) -> Bool { @arrived <= in_force or @accept
 fn find_acceptance(below: [Change<Day>]) -> Day? {
   claim result == acceptance_in(below)
 
-  for at, change in below {
-    invariant acceptance_in(below[at..]) == acceptance_in(below)
-
+  for change in below {
     if change is :acceptance(day) { return day }
     if is_end(change) { break }
   }

@@ -18,7 +18,6 @@ pub proof fn no_change_costs_time(
   // there, the later changes keep the two in order.
   first = first_standing(tribunal, decision)
   reached = standing_after_part(tribunal, earlier, later, first)
-  counts_in_turn(tribunal, earlier, later, first)
   counts_in_turn(tribunal, earlier, [extra] + later, first)
   ignores_below(tribunal, earlier, later, [extra] + later, first)
   if leaves_none_open(earlier) { is_over_after(tribunal, earlier, later, first) }
@@ -271,7 +270,6 @@ proof fn resumes_after(
     == standing_after_all(tribunal, later, reached)
 
   first = first_standing(tribunal, decision)
-  counts_in_turn(tribunal, earlier, later, first)
   counts_in_turn(tribunal, earlier, [], first)
   ignores_below(tribunal, earlier, later, [], first)
   is_over_after(tribunal, earlier, [], first)
@@ -340,7 +338,6 @@ proof fn extends_in_turn(
     == standing_after_all(tribunal, below, reached)
 
   if during.first() is some(first) {
-    prove (during + below)[1..] == during[1..] + below
     extends_in_turn(tribunal, during[1..], below, standing_after_one(tribunal, first, [], start))
   }
 }
@@ -359,13 +356,6 @@ proof fn extensions_keep_order(
   claim without <= within_it and if sooner.deadline == later.deadline { without == within_it }
 
   if during.first() is some(first) {
-    prove extensions_in(during)
-      == if is_extension(first) {
-        [first] + extensions_in(during[1..])
-      } else {
-        extensions_in(during[1..])
-      }
-
     change_keeps_order(tribunal, first, [], sooner, Standing { ..later, review: sooner.review })
     extensions_keep_order(
       tribunal,
