@@ -51,3 +51,20 @@ code=0
 test "$code" = 1
 grep -q 'more than 100,000 ways, so case "A" has no verdict' err
 grep -q "in time under $((100000 - 9 * 9 * 9 * 9 * 9)) of the 100000 versions" out
+
+# Each request looks below it for its acceptance and its end, which mustn't take quadratic time.
+echo 'review lapses after: 45 days' >> rules
+awk 'BEGIN {
+  print "case: A"
+  print "decision sent by post: 2026-01-05"
+  for (number = 0; number < 50000; number++) {
+    print "review requested: 2026-06-01"
+    print "review withdrawn: 2026-06-02"
+  }
+  print "review requested: 2026-06-01"
+  print "late request accepted: 2026-06-03"
+  print "appeal received: 2026-08-18"
+}' > reviews
+"$PROGRAM" rules closures reviews > out
+test "$(grep -c 'Review withdrawn, with no restart' out)" = 50000
+test "$(tail -n 1 out)" = '  Tue 2026-08-18  Appeal received on the last day'
