@@ -41,7 +41,8 @@ skipped. A DATE is YYYY-MM-DD, and a PERIOD is like `30 days`, `2 open days` or 
 | In the rules | Value |
 |-|-|
 | `time to appeal:` | A PERIOD, from the decision's delivery |
-| `time after review:` | A PERIOD, from the delivery of a review's outcome. If it's left out, it's the time to appeal |
+| `time after review:` | A PERIOD, from the delivery of a review's outcome, or from its withdrawal or lapse. If it's left out, it's the time to appeal |
+| `review lapses after:` | A PERIOD, from the day after the request, or after its acceptance if that's later. If it's left out, reviews don't lapse |
 | `day one:` | `the day after delivery` or `the day of delivery` |
 | `closed on:` | Days of the week, as in `Saturday, Sunday`, or `none` |
 | `delivery by METHOD:` | `same day`, or a PERIOD after sending. Add `, or the next open day` if nothing counts as delivered on a closed day. Write a line for each method |
@@ -53,7 +54,10 @@ The closures have a line for each day or range, as in `2026-04-03: Good Friday` 
 |-|-|
 | `case:` | A name, which begins each case |
 | `decision sent by METHOD:` | A DATE |
-| `review outcome sent by METHOD:` | A DATE. The clock restarts when it's delivered |
+| `review requested:` | The DATE on which the request arrived. It opens a review |
+| `late request accepted:` | A DATE. The open review's request was let in |
+| `review outcome sent by METHOD:` | A DATE. It ends any open review, and the clock restarts when it's delivered |
+| `review withdrawn:` | A DATE. It ends the open review, and the clock restarts on that day |
 | `extension until:` | A DATE |
 | `extension by:` | A PERIOD, from the deadline in force |
 | `appeal received:` | A DATE |
@@ -63,6 +67,13 @@ in the order that they're listed. Any of its dates can be disputed, with a sourc
 if you like, as in `2026-03-02 (revenue's log) or 2026-03-10 (postmark)`. A date that's only in a
 source, or in a closure's reason, wouldn't be counted, so it's refused. Put such a remark in a
 comment.
+
+A request counts if it arrived by the deadline in force at its line, or if it's accepted. If it
+doesn't count, its review does nothing, however it ends. If it counts and no end is recorded, the
+review lapses, which works as a withdrawal at the request's line. If the rules have no lapse, it's
+pending, and the appeal is in time whenever it arrived. An outcome with no open review always
+restarts the clock. A case is refused if it has a request while a review is open, an acceptance or
+a withdrawal while none is, or two acceptances of one request.
 
 Every combination of versions is counted and printed, so each disputed date at least doubles a
 case's report. Ten in one case take 0.1 seconds, and sixteen take 3 seconds and 500 MB. A case with
@@ -77,6 +88,8 @@ Reading, for a file or a case that's accepted:
   an event, and reaches the count as it's written.
 - Each event belongs to the case that it's written under, and reviews and extensions keep their
   order. Cases that have the same name are refused.
+- No request comes while a review is open, no acceptance or withdrawal comes while none is, and no
+  request is accepted twice.
 - A date's versions are just the dates that its line has outside parentheses, and no two of them
   have the same day. Only a real date is read as one.
 - The closed days are just the stated days of the week, and the days and ranges that are listed
@@ -84,20 +97,25 @@ Reading, for a file or a case that's accepted:
 - No source or reason has a date in the form YYYY-MM-DD that its line doesn't count.
 
 Counting:
-- Allowances, time limits and extensions have exactly their stated length, in days, open days or
-  months, whichever day is day one. None ends before its first day.
+- Allowances, time limits, lapses and extensions have exactly their stated length, in days, open days
+  or months, whichever day is day one. None ends before its first day.
+- Requests count, and reviews restart the clock, lapse or stay pending, just as described above.
 - A deadline on a closed day moves to the next open one, and no further.
-- One more extension or review, at any point in a case, never makes its final deadline earlier. An
-  appeal that arrives by a date that was granted is never late.
+- One more extension at any point, or one more whole review where none is open, never makes the
+  final deadline earlier or a timely appeal late. A lone outcome is a whole review there.
+- A late request that isn't accepted leaves the deadline and the answer just as they would be without
+  its review.
+- An appeal is never late if it arrives by a date that was granted, or by a day on which a review
+  restarts the clock.
 
 The verdict:
 - A case that has been read is refused exactly when some version's deadline would be after the year
   9999.
 - No case is counted under more than 100,000 combinations of versions.
 - Every combination of the recorded versions is tried, and no other. The verdict is late exactly
-  when the appeal arrived after the deadline under all of them, and in time exactly when it did so
-  under none. A report begins with its own case's name and verdict, and isn't changed before it's
-  printed.
+  when the appeal arrived after the deadline, with no review pending, under all of them, and in time
+  exactly when it did so under none. So it's never late while a review is pending under any of them.
+- A report begins with its own case's name and verdict, and isn't changed before it's printed.
 - A dispute is found to change the answer exactly when two combinations that differ in that date
   alone give different answers. Printing that is only tested.
 
@@ -117,4 +135,5 @@ proofs rely on that check.
 
 src/model.tests runs the command on generated rules, closures and cases, and compares all that it
 prints with a slow model. It has three methods of delivery, ranges of closed days, periods of up to
-14 months, up to three reviews or extensions, and up to four versions of each date.
+14 months, and up to ten requests, acceptances, outcomes, withdrawals and extensions. The decision,
+the appeal and the first three of those have up to four versions of their dates.

@@ -12,3 +12,9 @@ case: TC/2026/0414
 decision sent by email: 2026-05-05
 extension until: 2026-06-12
 appeal received: 2026-06-15 (courier's receipt) or 2026-06-16 (registry stamp)
+
+case: TC/2026/0415
+decision sent by email: 2026-01-12
+review requested: 2026-02-16
+late request accepted: 2026-02-20
+appeal received: 2026-05-05
