@@ -136,4 +136,5 @@ proofs rely on that check.
 src/model.tests runs the command on generated rules, closures and cases, and compares all that it
 prints with a slow model. It has three methods of delivery, ranges of closed days, periods of up to
 14 months, and up to ten requests, acceptances, outcomes, withdrawals and extensions. The decision,
-the appeal and the first three of those have up to four versions of their dates.
+the appeal and the first three of those have up to four versions of their dates. It also tries each
+course that one review can take.

@@ -574,3 +574,37 @@ test "the right ones of five disputes are said to matter" with scenarios {
     arrives_near_deadline: false,
   })
 }
+
+// Few generated cases have a whole review. The request is on the last day or the day after, and the
+// acceptance and the end are before it or after it.
+test "each course that a review can take is counted as the model counts it" with scenarios {
+  is_accepted = each(false, true)
+  ends: List<Happening> = [
+    :review(Sending { route: :post, accounts: dispute(9, 24) }),
+    :withdrawal(dispute(9, 24)),
+  ]
+
+  var happenings: List<Happening> = [:request(dispute(10, 11)), :by(:days(3))]
+  if is_accepted { happenings.push(:acceptance(dispute(8, 18))) }
+  if ends.get(each(0..=2)) is some(end) { happenings += [end, :by(:days(1))] }
+
+  lapses: List<Length?> = [none, :open_days(4), :months(1)]
+  counts_delivery_day = each(false, true)
+  expect_model_report(World {
+    to_appeal: :days(if counts_delivery_day { 11 } else { 10 }),
+    after_review: :open_days(5),
+    lapse: lapses[each(0..3)],
+    counts_delivery_day,
+    allowances: [
+      Allowance { length: :open_days(2), moves: false },
+      Allowance { length: none, moves: false },
+      Allowance { length: :days(3), moves: true },
+    ],
+    closed_weekdays: [6, 7],
+    holidays: [Holiday { offset: 24, more_days: 0 }],
+    decision: Sending { route: :email, accounts: [Account { offset: 0, source: none }] },
+    happenings,
+    received: dispute(0, 1),
+    arrives_near_deadline: true,
+  })
+}
