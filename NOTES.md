@@ -1,10 +1,19 @@
 # Notes
 
 ## Open questions about the spec
-None. The owner has settled the earlier ones, and the answers are below or in README.md.
+1. Is it right that a report sometimes says more than a span's two ends would? The ticket asks for
+   them "as if they'd been written with `or`", but they can mislead, so rules 1 and 2 come first.
+   - Where reviews lapse, a request on a span's first day may lapse too soon, and one on its last
+     day be late, while one between them puts the appeal in time. The appeal then isn't called
+     late, and the report also shows one such day.
+   - A dispute may matter only if another date fell inside its span. It's then said to change the
+     answer, though no two of the versions that are shown bear that out.
+2. Should each day of a span count toward the limit of 100,000 combinations? It does, since each is
+   a version and is counted. So two spans of 90 days get a verdict, and three are refused.
 
 ## Rules that must always hold
-1. An appeal is called late only if it's late under every recorded version of the dates.
+1. An appeal is called late only if it's late under every recorded version of the dates. Each day
+   of a span is one, whether or not it's shown.
 2. I'm told of each disputed date that would change the answer, and no other is said to.
 3. A deadline on a closed day moves to the next open one, and no further.
 4. One more extension, or one more whole review from its request to its end, never makes a deadline
@@ -16,6 +25,8 @@ None. The owner has settled the earlier ones, and the answers are below or in RE
 9. An appeal is never called late while, under any version of the dates, a review is pending.
 10. A late request that isn't accepted gives no time: the deadline is just what it would be without
     that review.
+11. A span of one day gives the same report as that date alone.
+12. A span that's written wrongly never leads to a verdict.
 
 ## Other rules that a user would notice
 - A period of months ends on the day with the starting day's number, so a month from 28 February
@@ -44,6 +55,12 @@ None. The owner has settled the earlier ones, and the answers are below or in RE
   dated before the decision, an acceptance, outcome or withdrawal is dated before its request, or
   the appeal is late and no closure begins in some year of its count.
 - Versions of a date that name the same day are one version.
+- The verdict, the cautions, which disputes matter and the answer in each `If` line go by every day
+  of each span. The numbers in "1 of the 2 versions" and "Version 1 of 2" go by what's shown.
+- A day inside a span is shown only if the ends alone would give another verdict. It comes from the
+  first combination that has the missing answer, of those with the fewest days inside spans.
+- Cautions that apply to a version that's shown come before any others.
+- A span's source may mention any of its days. Even a span of one day can't be joined by `or`.
 - A case is refused if a source has a date that isn't one of its line's versions, and the closures
   are refused if a reason has a date that its line doesn't close. That goes for anything with the
   form YYYY-MM-DD, even if it's no real date or is part of a longer number. A date in another form,
@@ -54,5 +71,5 @@ None. The owner has settled the earlier ones, and the answers are below or in RE
 - Rules that close every day of the week are refused, and so is a file with no cases. The list of
   closures may be empty.
 - A line ends at LF, CR, a vertical tab, a form feed or any of Unicode's line separators.
-- Capitals and extra spaces don't matter in keys, periods and the rules' other words. An allowance of
-  `0 days` means `same day`.
+- Capitals and extra spaces don't matter in keys, periods, `or`, `to` and the rules' other words. An
+  allowance of `0 days` means `same day`.
