@@ -141,3 +141,10 @@ test "a case may have just 100,000 versions" {
   expect refusal("appeal", "{disputes.trim()} or 2026-05-20\nappeal")
     == "1: its dates can be combined in more than 100,000 ways"
 }
+
+test "each day of a span counts toward the 100,000" {
+  spans = "extension until: 2026-05-10 to 2026-05-19\n".repeat(4) + "extension until: 2026-05-10 to"
+  expect refusal("appeal", "{spans} 2026-05-19\nappeal") == "accepted"
+  expect refusal("appeal", "{spans} 2026-05-20\nappeal")
+    == "1: its dates can be combined in more than 100,000 ways"
+}

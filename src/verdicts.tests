@@ -48,3 +48,8 @@ test "a dispute matters even if neither of its versions settles the case" {
   expect found.verdict_if(1, on("2026-04-01")) == :in_time
   expect found.verdict_if(1, on("2026-04-03")) == :late
 }
+
+test "a dispute matters even if it only does on a day inside a span" {
+  expect not finding("2026-03-02 or 2026-03-03", "2026-04-01 or 2026-04-03").turns_on(0)
+  expect finding("2026-03-02 or 2026-03-03", "2026-04-01 to 2026-04-03").turns_on(0)
+}

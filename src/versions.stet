@@ -11,15 +11,67 @@ pub type RecordedDate {
   pub readonly event: Text,
   pub readonly line: Int,
   pub readonly versions: Versions,
+  // whether the versions are a span's days, of which it has several
+  pub readonly is_span: Bool = false,
 }
   claim @versions.all_distinct(version => version.day)
 
 pub fn RecordedDate.is_disputed(self) -> Bool { @versions.size > 1 }
 
-// Reads a value such as "2026-03-02 (the revenue's log) or 2026-03-05 (postmark)".
 pub fn parse(line: Line) -> RecordedDate {
   claim if succeeds { result.records(line) }
 
+  (date, after_date) = first_word(line.value)
+  (word, after_word) = first_word(after_date)
+  is_span = word.lower_ascii() == "to"
+  versions = if is_span {
+    parse_span(line, line.date(date), after_word)
+  } else {
+    parse_listed(line)
+  }
+
+  refuse_other_dates(line, versions)
+  RecordedDate {
+    event: line.key,
+    line: line.number,
+    versions,
+    is_span: is_span and versions.size > 1,
+  }
+}
+
+// A longer span is more likely a slip.
+const max_span_days = 90
+
+const joined_span = `a span can't be joined to another version by "or"`
+
+// Reads what follows "to" in a value such as "2026-04-03 to 2026-04-07 (drop box)".
+fn parse_span(line: Line, first: Day, text: Str) -> Versions {
+  (date, after_date) = first_word(text)
+  if date.is_empty() { fail line.mistake("the span has no last day") }
+
+  last = line.date(date)
+  (source, rest) = first_source(line, after_date)
+  if not rest.is_empty() {
+    fail line.mistake(match first_word(rest).0.lower_ascii() {
+      "or" => joined_span
+      "to" => `the span has a second "to"`
+      else => "expected nothing after the span, but found \"{rest}\""
+    })
+  }
+
+  if last < first { fail line.mistake("the span ends before it begins") }
+
+  day_count = last - first + 1
+  if day_count > max_span_days {
+    fail line.mistake("the span has {day_count} days, and the most allowed is {max_span_days}")
+  }
+
+  sources: List<Text> = if source.is_empty() { [] } else { [source] }
+  List.filled_by(day_count, offset => Version { day: first + offset, sources })
+}
+
+// Reads a value such as "2026-03-02 (the revenue's log) or 2026-03-05 (postmark)".
+fn parse_listed(line: Line) -> Versions {
   var versions = List<Version>(), rest = line.value[..]
   spec var done: [Day] = []
   loop {
@@ -32,12 +84,16 @@ pub fn parse(line: Line) -> RecordedDate {
     add_version(edit versions, day, source)
     spec done += [day]
     prove days_in(rest) == [day] + days_in(after_source)
-    if after_source.is_empty() {
-      refuse_other_dates(line, versions)
-      return RecordedDate { event: line.key, line: line.number, versions }
-    }
+    if after_source.is_empty() { return versions }
 
     (word, after_word) = first_word(after_source)
+    if word.lower_ascii() == "to" {
+      is_first = rest.size == line.value.size
+      fail line.mistake(
+        if is_first { "a span's source goes after its last day" } else { joined_span }
+      )
+    }
+
     if word.lower_ascii() != "or" {
       fail line.mistake("expected \"or\" before \"{after_source}\"")
     }
