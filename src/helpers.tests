@@ -1,8 +1,10 @@
 // What several files of tests share.
 import time
+import server/scenarios { CommandResult, run_command }
 import ./cases { Case }
 import ./closures { Closure, Closures }
 import ./days { Day }
+import ./main
 import ./tribunal { Tribunal }
 
 // Reads a date without the code that's being tested.
@@ -37,4 +39,16 @@ pub fn usual_tribunal() -> Tribunal { tribunal.parse(usual_rules, usual_closures
 // The first event is on line 2.
 pub fn case_of(events: Str) -> Case {
   cases.split("case: A\n{events}")[0].parse(usual_tribunal().methods)
+}
+
+// Runs the command, with Easter 2026 as its closures.
+pub fn run_on(rules: Str, events: Str) -> CommandResult {
+  closures = "2026-04-03: Good Friday\n2026-04-06: Easter Monday\n"
+  files = [("rules", rules.bytes), ("closures", closures.bytes), ("cases", events.bytes)]
+  var ran = CommandResult {}
+  scenarios.run(main.main, autostart: false, files: files, () => {
+    ran = run_command("rules closures cases")
+  })
+
+  ran
 }

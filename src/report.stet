@@ -3,9 +3,10 @@ import printf
 import ./cases { Case, DateId }
 import ./cautions
 import ./days { Day }
+import ./selection
 import ./tribunal { Tribunal }
-import ./verdicts { Finding, Verdict }
-import ./versions { RecordedDate, Version }
+import ./verdicts { Finding, Trial, Verdict }
+import ./versions { Place, RecordedDate, Version }
 import ./workings
 
 table headline(verdict: Verdict) -> Str {
@@ -20,6 +21,13 @@ table outcome(verdict: Verdict) -> Str {
   :depends => "it depends on the other dates"
 }
 
+table mark(place: Place) -> Str {
+  :alone     => ""
+  :first_day => ", the span's first day"
+  :inner_day => ", a day inside the span"
+  :last_day  => ", the span's last day"
+}
+
 pub fn write(tribunal: Tribunal, case: Case, finding: Finding) -> Text {
   claim result.starts_with(indented(0, "Case {case.name}: {headline(finding.verdict)}"))
 
@@ -31,15 +39,16 @@ pub fn write(tribunal: Tribunal, case: Case, finding: Finding) -> Text {
     return report
   }
 
-  add_line(edit report, 1, summary(finding))
+  shown = selection.shown_trials(case.dates, finding.trials)
+  add_line(edit report, 1, summary(finding.verdict, shown))
   for id, date in case.dates {
-    if date.is_disputed() { add_dispute(edit report, finding, id, date) }
+    if date.is_disputed() { add_dispute(edit report, finding, shown, id, date) }
   }
 
-  for at, trial in finding.trials {
+  for at, trial in shown {
     answer = if trial.count.is_late() { "late" } else { "in time" }
     report.add("\n")
-    add_line(edit report, 1, "Version {at + 1} of {finding.trials.size}: {answer}")
+    add_line(edit report, 1, "Version {at + 1} of {shown.size}: {answer}")
     for line in assumptions(case.dates, trial.dates) + workings.rows(tribunal, trial.count) {
       add_line(edit report, 2, line)
     }
@@ -48,29 +57,37 @@ pub fn write(tribunal: Tribunal, case: Case, finding: Finding) -> Text {
   report
 }
 
-fn summary(finding: Finding) -> Text {
-  total = finding.trials.size
-  match finding.verdict {
+fn summary(verdict: Verdict, shown: [read Trial]) -> Text {
+  total = shown.size
+  match verdict {
     :in_time => "It's in time under each of the {total} versions of the dates."
     :late => "It's late under each of the {total} versions of the dates."
     :depends => {
-      in_time = finding.trials.count(trial => not trial.count.is_late())
+      in_time = shown.count(trial => not trial.count.is_late())
       "It's in time under {in_time} of the {total} versions of the dates, so it can't be called late."
     }
   }
 }
 
-fn add_dispute(edit report: Text, finding: Finding, id: DateId, date: RecordedDate) {
+// The answers go by every version of the other dates, including those that aren't shown.
+fn add_dispute(
+  edit report: Text,
+  finding: Finding,
+  shown: [read Trial],
+  id: DateId,
+  date: RecordedDate,
+) {
   if not finding.turns_on(id) {
     return add_line(edit report, 1, "The dispute over {name(date)} doesn't change the answer.")
   }
 
   add_line(edit report, 1, "The dispute over {name(date)} changes the answer:")
   for version in date.versions {
+    if not shown.any(trial => trial.dates[id] == version.day) { continue }
     add_line(
       edit report,
       2,
-      "If {describe(version)}: {outcome(finding.verdict_if(id, version.day))}",
+      "If {describe(date, version)}: {outcome(finding.verdict_if(id, version.day))}",
     )
   }
 }
@@ -82,7 +99,7 @@ fn assumptions(dates: [RecordedDate], chosen: [Day]) -> List<Text> {
     if not date.is_disputed() { continue }
     version = date.versions.first_where(version => version.day == chosen[id])
       else panic("only recorded versions are tried")
-    shown.push("Taking {name(date)} as {describe(version)}")
+    shown.push("Taking {name(date)} as {describe(date, version)}")
   }
 
   shown
@@ -90,9 +107,9 @@ fn assumptions(dates: [RecordedDate], chosen: [Day]) -> List<Text> {
 
 fn name(date: RecordedDate) -> Text { "\"{date.event}\" (line {date.line})" }
 
-fn describe(version: Version) -> Text {
+fn describe(date: RecordedDate, version: Version) -> Text {
   sources = if version.sources.is_empty() { "" } else { " ({version.sources.join("; ")})" }
-  "{days.show(version.day)}{sources}"
+  "{days.show(version.day)}{mark(date.place_of(version.day))}{sources}"
 }
 
 // Names come from the input, and a control character in one could overwrite a verdict on screen.

@@ -1,18 +1,6 @@
 // Reviews from their requests to their ends, as the command prints them.
-import server/scenarios { CommandResult, run_command }
-import ./helpers { usual_rules }
-import ./main
-
-fn run_on(rules: Str, events: Str) -> CommandResult {
-  closures = "2026-04-03: Good Friday\n2026-04-06: Easter Monday\n"
-  files = [("rules", rules.bytes), ("closures", closures.bytes), ("cases", events.bytes)]
-  var ran = CommandResult {}
-  scenarios.run(main.main, autostart: false, files: files, () => {
-    ran = run_command("rules closures cases")
-  })
-
-  ran
-}
+import server/scenarios { CommandResult }
+import ./helpers { run_on, usual_rules }
 
 test "a request counts on the last day, and not a day later" with scenarios {
   events = """

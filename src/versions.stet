@@ -18,6 +18,15 @@ pub type RecordedDate {
 
 pub fn RecordedDate.is_disputed(self) -> Bool { @versions.size > 1 }
 
+// Where a version stands in its span, if it's in one.
+pub type Place = alone | first_day | inner_day | last_day
+
+pub fn RecordedDate.place_of(self, day: Day) -> Place {
+  if not @is_span { return :alone }
+  if day == @versions[0].day { return :first_day }
+  if day == @versions[@versions.size - 1].day { :last_day } else { :inner_day }
+}
+
 pub fn parse(line: Line) -> RecordedDate {
   claim if succeeds { result.records(line) }
 
