@@ -4,33 +4,39 @@ import time
 import ./closures { Closures }
 import ./counting { Change, Count }
 import ./days { Day }
-import ./verdicts { Finding }
+import ./verdicts { Finding, Trial }
 
-// Lists each caution once, if it applies under any version of the dates.
-pub fn find(closures: Closures, finding: Finding) -> List<Text> {
+// Lists each caution once, if it applies under any version of the dates. Those of the versions that
+// are shown come first, just as if a span's ends had been written with "or".
+pub fn find(closures: Closures, finding: Finding, shown: [read Trial]) -> List<Text> {
   var found = List<Text>()
-  for trial in finding.trials {
-    timeline = trial.count.timeline
-    decided = timeline.decision.sent
-    if timeline.received < decided {
-      found.push_unique("Check the dates: the appeal is dated before the decision.")
-    }
-
-    if timeline.changes.any(change => review_date(change) is some(day) and day < decided) {
-      found.push_unique("Check the dates: a review is dated before the decision.")
-    }
-
-    if is_any_before_request(timeline.changes) {
-      found.push_unique("Check the dates: a review is dated before its request.")
-    }
-
-    // A missing closure can only make a deadline too early, so it only matters to a late appeal.
-    if trial.count.is_late() and unlisted_year(closures, trial.count) is some(year) {
-      found.push_unique("Check the closures: none is listed as beginning in {year}.")
-    }
+  for trial in shown { add_cautions(edit found, closures, trial.count) }
+  if shown.size < finding.trials.size {
+    for trial in finding.trials { add_cautions(edit found, closures, trial.count) }
   }
 
   found
+}
+
+fn add_cautions(edit found: List<Text>, closures: Closures, count: Count) {
+  timeline = count.timeline
+  decided = timeline.decision.sent
+  if timeline.received < decided {
+    found.push_unique("Check the dates: the appeal is dated before the decision.")
+  }
+
+  if timeline.changes.any(change => review_date(change) is some(day) and day < decided) {
+    found.push_unique("Check the dates: a review is dated before the decision.")
+  }
+
+  if is_any_before_request(timeline.changes) {
+    found.push_unique("Check the dates: a review is dated before its request.")
+  }
+
+  // A missing closure can only make a deadline too early, so it only matters to a late appeal.
+  if count.is_late() and unlisted_year(closures, count) is some(year) {
+    found.push_unique("Check the closures: none is listed as beginning in {year}.")
+  }
 }
 
 fn review_date(change: Change<Day>) -> Day? {

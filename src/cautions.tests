@@ -1,8 +1,10 @@
 import ./helpers { case_of, usual_closures, usual_tribunal }
+import ./selection
 
 fn cautions(sent: Str, received: Str, changes: Str = "") -> List<Text> {
   case = case_of("decision sent by email: {sent}\nappeal received: {received}\n{changes}")
-  find(usual_closures(), verdicts.decide(usual_tribunal(), case))
+  finding = verdicts.decide(usual_tribunal(), case)
+  find(usual_closures(), finding, selection.shown_trials(case.dates, finding.trials))
 }
 
 test "an ordinary case has no cautions" {
@@ -44,4 +46,17 @@ test "a late appeal in a year with no closures is pointed out" {
   expect cautions("2026-12-10", "2027-01-12")
     == ["Check the closures: none is listed as beginning in 2027."]
   expect cautions("2026-12-10", "2027-01-11").is_empty()
+}
+
+test "a span's cautions are in the order that its ends would give" {
+  sent = each("2026-03-02 or 2026-03-10", "2026-03-02 to 2026-03-10")
+  expect cautions(sent, "2026-03-08", "review requested: 2026-03-04")
+    == ["Check the dates: the appeal is dated before the decision.", before_decision]
+}
+
+// The first day's deadline is in 2026, and the last day's puts the appeal in time.
+test "a caution that only applies inside a span is still given" {
+  expect cautions("2026-11-02 or 2026-12-20", "2027-01-12").is_empty()
+  expect cautions("2026-11-02 to 2026-12-20", "2027-01-12")
+    == ["Check the closures: none is listed as beginning in 2027."]
 }

@@ -31,15 +31,18 @@ table mark(place: Place) -> Str {
 pub fn write(tribunal: Tribunal, case: Case, finding: Finding) -> Text {
   claim result.starts_with(indented(0, "Case {case.name}: {headline(finding.verdict)}"))
 
+  shown = selection.shown_trials(case.dates, finding.trials)
   var report = ""
   add_line(edit report, 0, "Case {case.name}: {headline(finding.verdict)}")
-  for caution in cautions.find(tribunal.closures, finding) { add_line(edit report, 1, caution) }
+  for caution in cautions.find(tribunal.closures, finding, shown) {
+    add_line(edit report, 1, caution)
+  }
+
   if finding.trials is [only] {
     for row in workings.rows(tribunal, only.count) { add_line(edit report, 1, row) }
     return report
   }
 
-  shown = selection.shown_trials(case.dates, finding.trials)
   add_line(edit report, 1, summary(finding.verdict, shown))
   for id, date in case.dates {
     if date.is_disputed() { add_dispute(edit report, finding, shown, id, date) }
