@@ -13,7 +13,20 @@ type Offset = Int where 0 <= it <= 60
 // What one source says of a date. Several may name the same day.
 type Source = log | postmark | receipt
 data Account { offset: Offset, source: Source? }
-type Accounts = List<Account> where 1 <= it.size <= 4
+type Listed = List<Account> where 1 <= it.size <= 4
+
+// A span begins on its account's day.
+type Accounts = listed(Listed) | span(Account, more_days: LaterDays)
+type LaterDays = Int where 0 <= it <= 4
+
+// A span says of each of its days what a list would.
+fn Accounts.day_by_day(self) -> List<(Int, Source?)> {
+  match self {
+    :listed(accounts) => accounts.map(account => (Int(account.offset), account.source))
+    :span(first, more_days) =>
+      List.filled_by(more_days + 1, step => (first.offset + step, first.source))
+  }
+}
 
 type Route = post | email | courier
 data Allowance { length: Length?, moves: Bool }
@@ -62,9 +75,9 @@ fn next(date: Date, count: Int = 1) -> Date { date.plus_days(count) else panic("
 const calendar_start = Date { year: 2028, month: 1, day: 25 }
 
 // The different days that the accounts name.
-fn dates_of(accounts: [Account], origin: Date = calendar_start) -> List<Date> {
+fn dates_of(accounts: Accounts, origin: Date = calendar_start) -> List<Date> {
   var dates = List<Date>()
-  for account in accounts { dates.push_unique(next(origin, account.offset)) }
+  for (offset, _) in accounts.day_by_day() { dates.push_unique(next(origin, offset)) }
   dates
 }
 
@@ -290,13 +303,17 @@ fn Length.written(self) -> Text {
   }
 }
 
-fn written(accounts: [Account], origin: Date = calendar_start) -> Text {
-  accounts
-    .map(account => {
-      source = if account.source is some(named) { " ({named.name})" } else { "" }
-      "{next(origin, account.offset)}{source}"
-    })
-    .join(" or ")
+fn written(accounts: Accounts, origin: Date = calendar_start) -> Text {
+  match accounts {
+    :listed(listed) =>
+      listed.map(account => "{next(origin, account.offset)}{account.credit()}").join(" or ")
+    :span(first, more_days) =>
+      "{next(origin, first.offset)} to {next(origin, first.offset + more_days)}{first.credit()}"
+  }
+}
+
+fn Account.credit(self) -> Text {
+  if @source is some(named) { " ({named.name})" } else { "" }
 }
 
 fn World.rules_file(self) -> Text {
@@ -347,19 +364,30 @@ fn World.cases_file(self) -> Text {
 // The report that's expected.
 
 // A line of the case that has a date.
-data Dated { name: Text, accounts: List<Account>, origin: Date }
+data Dated { name: Text, accounts: Accounts, origin: Date }
 
-fn Dated.new(event: Str, line: Int, accounts: [Account], origin: Date = calendar_start) -> Dated {
+fn Dated.new(event: Str, line: Int, accounts: Accounts, origin: Date = calendar_start) -> Dated {
   Dated { name: "\"{event}\" (line {line})", accounts, origin }
 }
 
 fn Dated.dates(self) -> List<Date> { dates_of(@accounts, @origin) }
 
+fn Dated.is_inside(self, date: Date) -> Bool {
+  @accounts is :span(_, _) and @dates().has(next(date, -1)) and @dates().has(next(date))
+}
+
 fn Dated.version(self, date: Date) -> Text {
-  sources = @accounts
-    .filter(account => next(@origin, account.offset) == date)
-    .filter_map(account => account.source?.name)
-  if sources.is_empty() { shown(date) } else { "{shown(date)} ({sources.join("; ")})" }
+  sources = @accounts.day_by_day()
+    .filter(((offset, _)) => next(@origin, offset) == date)
+    .filter_map(((_, source)) => source?.name)
+  var words = shown(date)
+  if @is_inside(date) {
+    words.add(", a day inside the span")
+  } else if @accounts is :span(_, _) {
+    words.add(", the span's {if @dates().has(next(date)) { "first" } else { "last" }} day")
+  }
+
+  if sources.is_empty() { words } else { "{words} ({sources.join("; ")})" }
 }
 
 fn shown(date: Date) -> Text { "{weekday_names[date.weekday() - 1][..3]} {date}" }
@@ -462,13 +490,36 @@ fn matters(tellings: [Telling], position: Int) -> Bool {
   )
 }
 
-fn dispute_lines(tellings: [Telling], position: Int, dated: Dated) -> List<Text> {
+fn Telling.inner_days(self, dated_lines: [Dated]) -> List<(Int, Date)> {
+  List
+    .filled_by(dated_lines.size, position => (position, @dates[position]))
+    .filter(((position, date)) => dated_lines[position].is_inside(date))
+}
+
+// Just the ends of each span are printed, unless they leave out one of the two answers.
+fn printed_tellings(dated_lines: [Dated], tellings: [Telling]) -> List<Telling> {
+  ends = tellings.filter(telling => telling.inner_days(dated_lines).is_empty())
+  saving = tellings
+    .filter(telling => ends.all(end => end.is_late() != telling.is_late()))
+    .map(telling => telling.inner_days(dated_lines))
+    .sorted_by(inner_days => inner_days.size)
+  added = saving.first() else return ends
+  tellings.filter(telling => telling.inner_days(dated_lines).all(inner => added.has(inner)))
+}
+
+fn dispute_lines(
+  tellings: [Telling],
+  printed: [Telling],
+  position: Int,
+  dated: Dated,
+) -> List<Text> {
   if dated.dates().size == 1 { return [] }
   if not matters(tellings, position) {
     return ["  The dispute over {dated.name} doesn't change the answer."]
   }
 
-  ["  The dispute over {dated.name} changes the answer:"] + dated.dates().map(date => {
+  dates = dated.dates().filter(date => printed.any(telling => telling.dates[position] == date))
+  ["  The dispute over {dated.name} changes the answer:"] + dates.map(date => {
     settled = tellings.filter(telling => telling.dates[position] == date)
     answer = by_answers(settled, "in time", "late", "it depends on the other dates")
     "    If {dated.version(date)}: {answer}"
@@ -479,11 +530,12 @@ fn World.report_lines(self) -> List<Text> {
   dated_lines = @dated_lines()
   tellings = choices(dated_lines).map(dates => @telling(dates))
   verdict = by_answers(tellings, "IN TIME", "LATE", "DEPENDS ON A DISPUTED DATE")
-  var lines = ["Case A: {verdict}"] + @cautions(tellings)
+  printed = printed_tellings(dated_lines, tellings)
+  var lines = ["Case A: {verdict}"] + @cautions(printed + tellings)
   if tellings is [only] { return lines + only.sheet.rows.map(row => "  {row}") }
 
-  total = tellings.size
-  in_time = tellings.count(telling => not telling.is_late())
+  total = printed.size
+  in_time = printed.count(telling => not telling.is_late())
   lines.push(
     by_answers(
       tellings,
@@ -493,8 +545,8 @@ fn World.report_lines(self) -> List<Text> {
     )
   )
 
-  for position, dated in dated_lines { lines += dispute_lines(tellings, position, dated) }
-  for at, telling in tellings {
+  for position, dated in dated_lines { lines += dispute_lines(tellings, printed, position, dated) }
+  for at, telling in printed {
     answer = if telling.is_late() { "late" } else { "in time" }
     lines += ["", "  Version {at + 1} of {total}: {answer}"]
     for position, dated in dated_lines {
@@ -518,13 +570,20 @@ fn expect_model_report(world: World) {
   })
 }
 
+fn Accounts.undisputed(self) -> Accounts {
+  match self {
+    :listed(accounts) => :listed([accounts[0]])
+    :span(first, _) => :span(first, more_days: 0)
+  }
+}
+
 fn Happening.undisputed(self) -> Happening {
   match self {
-    :request(accounts) => :request([accounts[0]])
-    :acceptance(accounts) => :acceptance([accounts[0]])
-    :review(sent) => :review(Sending { ..sent, accounts: [sent.accounts[0]] })
-    :withdrawal(accounts) => :withdrawal([accounts[0]])
-    :until(accounts) => :until([accounts[0]])
+    :request(accounts) => :request(accounts.undisputed())
+    :acceptance(accounts) => :acceptance(accounts.undisputed())
+    :review(sent) => :review(Sending { ..sent, accounts: sent.accounts.undisputed() })
+    :withdrawal(accounts) => :withdrawal(accounts.undisputed())
+    :until(accounts) => :until(accounts.undisputed())
     :by(length) => :by(length)
   }
 }
@@ -546,7 +605,7 @@ test "the command prints just what the model does" (world: World) with scenarios
 }
 
 fn dispute(first: Offset, second: Offset) -> Accounts {
-  [Account { offset: first, source: :log }, Account { offset: second, source: none }]
+  :listed([Account { offset: first, source: :log }, Account { offset: second, source: none }])
 }
 
 // Few generated cases have this many disputes. As the appeal gets later, they matter in turn.
@@ -602,9 +661,31 @@ test "each course that a review can take is counted as the model counts it" with
     ],
     closed_weekdays: [6, 7],
     holidays: [Holiday { offset: 24, more_days: 0 }],
-    decision: Sending { route: :email, accounts: [Account { offset: 0, source: none }] },
+    decision: Sending { route: :email, accounts: :listed([Account { offset: 0, source: none }]) },
     happenings,
     received: dispute(0, 1),
     arrives_near_deadline: true,
+  })
+}
+
+fn span(first: Offset, more_days: LaterDays) -> Accounts {
+  :span(Account { offset: first, source: :receipt }, more_days)
+}
+
+// Few generated cases have a span across a deadline. Here the request's moves across the first one,
+// and the appeal's across the one that follows the lapse.
+test "spans that cross a deadline are reported as the model reports them" with scenarios {
+  expect_model_report(World {
+    to_appeal: :days(10),
+    after_review: :days(5),
+    lapse: :days(4),
+    counts_delivery_day: false,
+    allowances: [Allowance { length: none, moves: false }; 3],
+    closed_weekdays: [7],
+    holidays: [],
+    decision: Sending { route: :email, accounts: span(0, each(0, 2)) },
+    happenings: [:request(span(each(6..=11), 4))],
+    received: span(each(15..=22), 2),
+    arrives_near_deadline: false,
   })
 }
