@@ -55,6 +55,10 @@ const joined_span = `a span can't be joined to another version by "or"`
 
 // Reads what follows "to" in a value such as "2026-04-03 to 2026-04-07 (drop box)".
 fn parse_span(line: Line, first: Day, text: Str) -> Versions {
+  claim if succeeds {
+    is_span_of(result, [Token.date(first), Token.word_to] + tokens_in(text))
+  }
+
   (date, after_date) = first_word(text)
   if date.is_empty() { fail line.mistake("the span has no last day") }
 
@@ -81,18 +85,25 @@ fn parse_span(line: Line, first: Day, text: Str) -> Versions {
 
 // Reads a value such as "2026-03-02 (the revenue's log) or 2026-03-05 (postmark)".
 fn parse_listed(line: Line) -> Versions {
+  claim if succeeds {
+    result.all_distinct(version => version.day)
+      and has_just(result, tokens_in(line.value))
+      and not tokens_in(line.value).has(:word_to)
+  }
+
   var versions = List<Version>(), rest = line.value[..]
-  spec var done: [Day] = []
+  spec var done: [Token] = []
   loop {
-    invariant days_in(line.value) == done + days_in(rest)
+    invariant tokens_in(line.value) == done + tokens_in(rest) and not done.has(:word_to)
     invariant versions.all_distinct(version => version.day) and has_just(versions, done)
 
     (date, after_date) = first_word(rest)
     day = line.date(date)
     (source, after_source) = first_source(line, after_date)
     add_version(edit versions, day, source)
-    spec done += [day]
-    prove days_in(rest) == [day] + days_in(after_source)
+    spec passed: [Token] = [Token.date(day)] + source_at(after_date)
+    spec done += passed
+    prove tokens_in(rest) == passed + tokens_in(after_source)
     if after_source.is_empty() { return versions }
 
     (word, after_word) = first_word(after_source)
@@ -107,7 +118,7 @@ fn parse_listed(line: Line) -> Versions {
       fail line.mistake("expected \"or\" before \"{after_source}\"")
     }
 
-    proof passes_over(after_source, 2)
+    spec done += [Token.word_or]
     rest = after_word
   }
 }
@@ -134,12 +145,15 @@ fn add_version(edit versions: List<Version>, day: Day, source: Str) {
   }
 }
 
-// Says that the versions are just the dates that the line has outside parentheses, and that it has
-// no other date anywhere.
+// Says that the versions are just the dates that the line has outside parentheses, or if it has a
+// "to" there, the days of a sound span. It has no other date anywhere.
 pub spec fn RecordedDate.records(self, line: Line) -> Bool {
+  tokens = tokens_in(line.value)
+  has_to = tokens.has(:word_to)
   @event == line.key
     and @line == line.number
-    and has_just(@versions, days_in(line.value))
+    and (if has_to { is_span_of(@versions, tokens) } else { has_just(@versions, tokens) })
+    and @is_span == (has_to and @versions.size > 1)
     and has_every_date(@versions, line)
 }
 
@@ -149,40 +163,62 @@ spec fn has_every_date(versions: [Version], line: Line) -> Bool {
   }
 }
 
-spec fn has_just(versions: [Version], written: [Day]) -> Bool {
-  (every version in versions { written.has(version.day) }) and every day in written {
-    any version in versions { version.day == day }
+spec fn has_just(versions: [Version], written: [Token]) -> Bool {
+  (every version in versions { written.has(:date(version.day)) }) and every token in written {
+    if token is :date(day) {
+      any version in versions { version.day == day }
+    }
   }
 }
 
-// Finds each date outside parentheses, whatever is between them. It knows nothing else of the form.
-spec fn days_in(text: [u8]) -> [Day] {
+// Says that what's written is one span of up to 90 days, and at most a source after it, and that
+// the versions are its days.
+spec fn is_span_of(versions: [Version], written: [Token]) -> Bool {
+  [:date(first), :word_to, :date(last), ..] = written else return false
+  (written.size == 3 or (written.size == 4 and written[3] is :source))
+    and first <= last < first + 90
+    and versions.size == last - first + 1
+    and every at, version in versions { version.day == first + at }
+}
+
+spec type Token = date(Day) | source | word_to | word_or | other
+
+// Lists all that the text has apart from spaces, however it is arranged.
+spec fn tokens_in(text: [u8]) -> [Token] {
   decreases text.size
 
   if text.size == 0 { return [] }
+  if text[0].is_space() { return tokens_in(text[1..]) }
   if text[0] == '(' {
-    return days_in(text[min(text.find_or_end(')') + 1, text.size)..])
+    return [Token.source] + tokens_in(text[min(text.find_or_end(')') + 1, text.size)..])
   }
 
   if text.size >= 10 and days.spelled_by(text[..10]) is some(day) {
-    return [day] + days_in(text[10..])
+    return [Token.date(day)] + tokens_in(text[10..])
   }
 
-  days_in(text[1..])
+  match text {
+    ['t' | 'T', 'o' | 'O', ..] => [Token.word_to] + tokens_in(text[2..])
+    ['o' | 'O', 'r' | 'R', ..] => [Token.word_or] + tokens_in(text[2..])
+    else => [Token.other] + tokens_in(text[1..])
+  }
 }
 
-// Spaces and letters hide no date.
+spec fn source_at(text: [u8]) -> [Token] {
+  if text.first() == '(' { [Token.source] } else { [] }
+}
+
 proof fn passes_over(text: [u8], count: Int) {
   require 0 <= count <= text.size
-  require every at in 0..count { text[at] != '(' and text[at] is not '0'..='9' }
+  require every at in 0..count { text[at].is_space() }
   decreases count
-  claim days_in(text) == days_in(text[count..])
+  claim tokens_in(text) == tokens_in(text[count..])
 
   if count > 0 { passes_over(text[1..], count - 1) }
 }
 
 fn skip_spaces(text: Str) -> Str {
-  claim days_in(result) == days_in(text)
+  claim tokens_in(result) == tokens_in(text)
 
   rest = text.trim_start()
   proof passes_over(text, text.size - rest.size)
@@ -193,8 +229,17 @@ const word_ends = ascii_set(" \t(")
 
 // Returns the word, and what follows it.
 fn first_word(text: Str) -> (Str, Str) {
-  claim result.0.size <= text.size and result.0 == text.bytes[..result.0.size]
-  claim days_in(result.1) == days_in(text.bytes[result.0.size..])
+  claim if days.spelled_by(result.0) is some(day) {
+    tokens_in(text) == [Token.date(day)] + tokens_in(result.1)
+  }
+
+  claim if result.0.lower_ascii() == "to" {
+    tokens_in(text) == [Token.word_to] + tokens_in(result.1)
+  }
+
+  claim if result.0.lower_ascii() == "or" {
+    tokens_in(text) == [Token.word_or] + tokens_in(result.1)
+  }
 
   end = text.find_in(word_ends) else text.size
   (text[..end], skip_spaces(text[end..]))
@@ -202,7 +247,7 @@ fn first_word(text: Str) -> (Str, Str) {
 
 // Returns what's in parentheses at the start of the text, if anything is, and what follows it.
 fn first_source(line: Line, text: Str) -> (Str, Str) {
-  claim if succeeds { days_in(result.1) == days_in(text) }
+  claim if succeeds { tokens_in(text) == source_at(text) + tokens_in(result.1) }
 
   inside = text.strip_prefix("(") else return ("", text)
   (source, rest) = inside.cut(')')
