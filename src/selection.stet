@@ -26,7 +26,6 @@ pub fn shown_trials(dates: [RecordedDate], trials: [Trial]) -> List<read Trial> 
   in_time = example(dates, trials, is_late: false)
   var shown = List<read Trial>()
   for at, trial in trials {
-    invariant every seen in shown { trials.has(seen) }
     invariant every done in trials[..at] {
       if is_shown(dates, done.dates, late, in_time) { shown.has(done) }
     }
