@@ -52,6 +52,22 @@ test "$code" = 1
 grep -q 'more than 100,000 ways, so case "A" has no verdict' err
 grep -q "in time under $((100000 - 9 * 9 * 9 * 9 * 9)) of the 100000 versions" out
 
+# Spans of 90, 90 and 12 days make 97,200 combinations, of which 8 are shown. A day more is too many.
+spans_case() {
+  echo "case: $1"
+  echo 'decision sent by post: 2026-01-01 to 2026-03-31 (mailroom log)'
+  echo 'review outcome sent by post: 2026-04-01 to 2026-06-29'
+  echo "appeal received: 2026-07-01 to 2026-07-$2"
+}
+
+{ spans_case A 13; spans_case B 12; } > spans
+code=0
+"$PROGRAM" rules closures spans > out 2> err || code=$?
+test "$code" = 1
+grep -q 'more than 100,000 ways, so case "A" has no verdict' err
+grep -q 'in time under 4 of the 8 versions' out
+test "$(grep -c '^  Version' out)" = 8
+
 # Each request looks below it for its acceptance and its end, which mustn't take quadratic time.
 echo 'review lapses after: 45 days' >> rules
 awk 'BEGIN {
