@@ -68,6 +68,24 @@ if you like, as in `2026-03-02 (revenue's log) or 2026-03-10 (postmark)`. A date
 source, or in a closure's reason, wouldn't be counted, so it's refused. Put such a remark in a
 comment.
 
+A date that's only known within a span is written with `to`, and one source if you like, as in
+`appeal received: 2026-04-03 to 2026-04-07 (drop box)`. Each of its days, open or closed, is a
+version of that date, and a span of one day is just that date. A case may have spans on some lines
+and `or` on others. It's refused if a span ends before it begins, has an end that's missing or isn't
+a real date, has more than 90 days counting both ends, has a second `to` or a source before its
+`to`, or is joined to another version by `or`.
+
+Every day of a span is counted, but the report shows and numbers only the first and the last. Its
+`If` and `Taking` lines mark them like this:
+
+    Fri 2026-04-03, the span's first day (drop box)
+    Tue 2026-04-07, the span's last day (drop box)
+
+The verdict, the cautions and the lines about each dispute go by all the days. So a dispute may be
+said to change the answer because of a day that isn't shown. And if only days between the ends put
+the appeal in time, as can happen with a request whose review lapses, one of them is shown too,
+marked `a day inside the span`.
+
 A request counts if it arrived by the deadline in force at its line, or if it's accepted. If it
 doesn't count, its review does nothing, however it ends. If it counts and no end is recorded, the
 review lapses, which works as a withdrawal at the request's line. If the rules have no lapse, it's
@@ -75,9 +93,11 @@ pending, and the appeal is in time whenever it arrived. An outcome with no open 
 restarts the clock. A case is refused if it has a request while a review is open, an acceptance or
 a withdrawal while none is, or two acceptances of one request.
 
-Every combination of versions is counted and printed, so each disputed date at least doubles a
-case's report. Ten in one case take 0.1 seconds, and sixteen take 3 seconds and 500 MB. A case with
-more than 100,000 combinations is refused. A file of 100,000 ordinary cases takes 6 seconds.
+Every combination of versions is counted, and is printed unless it has a day inside a span, so each
+disputed date at least doubles a case's report. Ten in one case take 0.1 seconds, and sixteen take 3
+seconds and 500 MB. A case with more than 100,000 combinations is refused. Each day of a span counts
+toward that, so two spans of 90 days get a verdict, and three don't. A file of 100,000 ordinary
+cases takes 6 seconds, or about a minute if half of its dates are spans of a week.
 
 ## What's proved
 The proofs begin at the lines of the three files, and end at the first line of a case's report. They
@@ -92,6 +112,9 @@ Reading, for a file or a case that's accepted:
   request is accepted twice.
 - A date's versions are just the dates that its line has outside parentheses, and no two of them
   have the same day. Only a real date is read as one.
+- Or, if its line has `to` outside parentheses, the line is one span of 1 to 90 days, with at most a
+  source after it, and the versions are just those days. So a span that's written wrongly never
+  leads to a verdict.
 - The closed days are just the stated days of the week, and the days and ranges that are listed
   before a colon.
 - No source or reason has a date in the form YYYY-MM-DD that its line doesn't count.
@@ -115,6 +138,8 @@ The verdict:
 - Every combination of the recorded versions is tried, and no other. The verdict is late exactly
   when the appeal arrived after the deadline, with no review pending, under all of them, and in time
   exactly when it did so under none. So it's never late while a review is pending under any of them.
+- The combinations that are chosen to be shown include each one with no day inside a span, one
+  that's late if any is, and one that's in time if any is. That they're few is only tested.
 - A report begins with its own case's name and verdict, and isn't changed before it's printed.
 - A dispute is found to change the answer exactly when two combinations that differ in that date
   alone give different answers. Printing that is only tested.
@@ -130,11 +155,13 @@ proofs rely on that check.
 - That sound rules and cases are accepted when they're read, and that their reading and the report
   don't crash. The same goes for the calls to Python.
 - The wording of the report: the words for each verdict, the cautions, the lines about each dispute
-  and version, the sources and the rows of the counting.
+  and version, the sources, the marks on a span's days and the rows of the counting.
+- That a span of one day gives the same report as that date alone, and that cases with no span print
+  as they did before there were spans.
 - That each file is read from the right argument, that every case is printed, and the exit codes.
 
 src/model.tests runs the command on generated rules, closures and cases, and compares all that it
 prints with a slow model. It has three methods of delivery, ranges of closed days, periods of up to
 14 months, and up to ten requests, acceptances, outcomes, withdrawals and extensions. The decision,
-the appeal and the first three of those have up to four versions of their dates. It also tries each
-course that one review can take.
+the appeal and the first three of those have up to four versions of their dates, or a span of up to
+five days. It also tries each course that one review can take, and spans that cross a deadline.

@@ -18,3 +18,7 @@ decision sent by email: 2026-01-12
 review requested: 2026-02-16
 late request accepted: 2026-02-20
 appeal received: 2026-05-05
+
+case: TC/2026/0416
+decision sent by email: 2026-03-04
+appeal received: 2026-04-03 to 2026-04-07 (drop box)
