@@ -110,22 +110,23 @@ Reading, for a file or a case that's accepted:
   order. Cases that have the same name are refused.
 - No request comes while a review is open, no acceptance or withdrawal comes while none is, and no
   request is accepted twice.
-- A date's versions are just the dates that its line has outside parentheses, and no two of them
-  have the same day. Only a real date is read as one.
-- Or, if its line has `to` outside parentheses, the line is one span of 1 to 90 days, with at most a
-  source after it, and the versions are just those days. So a span that's written wrongly never
-  leads to a verdict.
+- A date with `to` outside parentheses is one span of 1 to 90 days, with at most a source after it,
+  and its versions are just those days. So a span that's written wrongly never leads to a verdict,
+  as long as it has that `to`.
+- Any other date's versions are just the real dates, in the form YYYY-MM-DD, that its line has
+  outside parentheses, each counted once. That the line is refused if anything but `or` joins them,
+  or if it has other words there, is only tested.
 - The closed days are just the stated days of the week, and the days and ranges that are listed
   before a colon.
 - No source or reason has a date in the form YYYY-MM-DD that its line doesn't count.
 
-Counting:
+Counting, under each combination of versions:
 - Allowances, time limits, lapses and extensions have exactly their stated length, in days, open days
   or months, whichever day is day one. None ends before its first day.
 - Requests count, and reviews restart the clock, lapse or stay pending, just as described above.
 - A deadline on a closed day moves to the next open one, and no further.
-- One more extension at any point, or one more whole review where none is open, never makes the
-  final deadline earlier or a timely appeal late. A lone outcome is a whole review there.
+- Adding an extension never makes the final deadline earlier or a timely appeal late. Nor does
+  adding a whole review, or just an outcome, at a point where no review is open.
 - A late request that isn't accepted leaves the deadline and the answer just as they would be without
   its review.
 - An appeal is never late if it arrives by a date that was granted, or by a day on which a review
@@ -138,11 +139,13 @@ The verdict:
 - Every combination of the recorded versions is tried, and no other. The verdict is late exactly
   when the appeal arrived after the deadline, with no review pending, under all of them, and in time
   exactly when it did so under none. So it's never late while a review is pending under any of them.
-- The combinations that are chosen to be shown include each one with no day inside a span, one
-  that's late if any is, and one that's in time if any is. That they're few is only tested.
 - A report begins with its own case's name and verdict, and isn't changed before it's printed.
+
+What's chosen for the rest of the report, though printing it is only tested:
+- A combination is left out only if it has a day between a span's ends. If any combination is late,
+  a late one is kept, and if any is in time, one that's in time is kept.
 - A dispute is found to change the answer exactly when two combinations that differ in that date
-  alone give different answers. Printing that is only tested.
+  alone give different answers.
 
 ## What's checked at run time
 Nothing is proved about Python. Each time that it validates a date or counts months, its answer is
@@ -156,8 +159,8 @@ proofs rely on that check.
   don't crash. The same goes for the calls to Python.
 - The wording of the report: the words for each verdict, the cautions, the lines about each dispute
   and version, the sources, the marks on a span's days and the rows of the counting.
-- That a span of one day gives the same report as that date alone, and that cases with no span print
-  as they did before there were spans.
+- That a span's report stays short, that a span of one day gives the same report as that date alone,
+  and that cases with no span print as they did before there were spans.
 - That each file is read from the right argument, that every case is printed, and the exit codes.
 
 src/model.tests runs the command on generated rules, closures and cases, and compares all that it
