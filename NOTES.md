@@ -1,15 +1,7 @@
 # Notes
 
 ## Open questions about the spec
-1. Is it right that a report sometimes says more than a span's two ends would? The ticket asks for
-   them "as if they'd been written with `or`", but they can mislead, so rules 1 and 2 come first.
-   - Where reviews lapse, a request on a span's first day may lapse too soon, and one on its last
-     day be late, while one between them puts the appeal in time. The appeal then isn't called
-     late, and the report also shows one such day.
-   - A dispute may matter only if another date fell inside its span. It's then said to change the
-     answer, though no two of the versions that are shown bear that out.
-2. Should each day of a span count toward the limit of 100,000 combinations? It does, since each is
-   a version and is counted. So two spans of 90 days get a verdict, and three are refused.
+None.
 
 ## Rules that must always hold
 1. An appeal is called late only if it's late under every recorded version of the dates. Each day
