@@ -41,9 +41,10 @@ pub fn case_of(events: Str) -> Case {
   cases.split("case: A\n{events}")[0].parse(usual_tribunal().methods)
 }
 
-// Runs the command, with Easter 2026 as its closures.
-pub fn run_on(rules: Str, events: Str) -> CommandResult {
-  closures = "2026-04-03: Good Friday\n2026-04-06: Easter Monday\n"
+const easter = "2026-04-03: Good Friday\n2026-04-06: Easter Monday\n"
+
+// Runs the command on the three files.
+pub fn run_on(rules: Str, events: Str, closures: Str = easter) -> CommandResult {
   files = [("rules", rules.bytes), ("closures", closures.bytes), ("cases", events.bytes)]
   var ran = CommandResult {}
   scenarios.run(main.main, autostart: false, files: files, () => {
