@@ -1,6 +1,7 @@
 // Sources, reasons and names are plain words, so what the clerk meant to record mustn't hide there.
 import server/scenarios { CommandResult }
-import ./helpers { run_on, usual_rules }
+import ./closures
+import ./helpers { case_of, run_on, usual_rules }
 
 // It's in time if the decision was sent on 10 March.
 fn run_with_decision(sent: Str) -> CommandResult {
@@ -40,4 +41,73 @@ test "other words in a source stay plain" with scenarios {
   )
   ran = run_with_decision(sent)
   expect ran.stdout.starts_with("Case A: LATE\n") and ran.exit_code == 0
+}
+
+// Every line below counts 2026-03-02, and none counts 2026-03-10.
+type Kind = joiner | number | counted_date | other_date | plain
+
+table Word     | text: Str                  | kind: Kind {
+  lower_or     | "or"                       | :joiner
+  upper_or     | "OR"                       | :joiner
+  lower_to     | "to"                       | :joiner
+  title_to     | "To"                       | :joiner
+  ordinal      | "6th"                      | :number
+  slashed      | "10/03/2026"               | :number
+  short        | "2026-3-10"                | :number
+  pasted       | "2026\u{2011}03\u{2011}02" | :number
+  overlong     | "2026-03-021"              | :number
+  full_width   | "１０日"                   | :number
+  counted      | "2026-03-02"               | :counted_date
+  uncounted    | "2026-03-10"               | :other_date
+  door         | "door"                     | :plain
+  today        | "today"                    | :plain
+  code         | "to5"                      | :plain
+  accented     | "señor"                    | :plain
+  accent_apart | "sen\u{303}or"             | :plain
+}
+
+table Gap  | text: Str {
+  space    | " "
+  spaces   | " \t "
+  no_break | "\u{a0}"
+  comma    | ", "
+  slash    | "/"
+  quote    | " “"
+}
+
+// The words go in place of the "_".
+const dates_with_source: List<Text> = [
+  "2026-03-02 (_)",
+  "2026-03-02 (_) or 2026-03-03",
+  "2026-03-01 (log) or 2026-03-02(_)",
+  "2026-03-01 to 2026-03-03 (_)",
+]
+
+const closures_with_reason: List<Text> = ["2026-03-02: _", "2026-03-01 to 2026-03-03:_"]
+
+fn is_read<E>(read: fn() fails E) -> Bool {
+  read() catch _ { return false }
+  true
+}
+
+type Words = List<(Word, Gap)> where it.size <= 4
+
+test "a source or a reason is refused just when it may hold a day that isn't counted" (
+  words: Words,
+) {
+  text = words.map(((word, gap)) => word.text + gap.text).join("")
+  kinds = words.map(((word, _)) => word.kind)
+  var is_plain = not kinds.has(:other_date)
+  for at in 1..kinds.size {
+    if kinds[at - 1] is :joiner and kinds[at] is :number { is_plain = false }
+  }
+
+  for date in dates_with_source {
+    events = "decision sent by email: {date.replace("_", text)}\nappeal received: 2026-04-08"
+    expect is_read(() => { _ = case_of(events) }) == is_plain
+  }
+
+  for closure in closures_with_reason {
+    expect is_read(() => { _ = closures.parse(closure.replace("_", text)) }) == is_plain
+  }
 }
