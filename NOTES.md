@@ -55,8 +55,10 @@ None.
 - A span's source may mention any of its days. Even a span of one day can't be joined by `or`.
 - A case is refused if a source has a date that isn't one of its line's versions, and the closures
   are refused if a reason has a date that its line doesn't close. That goes for anything with the
-  form YYYY-MM-DD, even if it's no real date or is part of a longer number. A date in another form,
-  such as `10 March`, or in a case's name, is plain words.
+  form YYYY-MM-DD, even if it's no real date or is part of a longer number.
+- In a source or a reason, a word is a run of letters and digits in any alphabet, and whatever else
+  is between two words is passed over. So `log/or 10 March`, `to: 6 April` and `1-to-1` are refused,
+  and `door 5` isn't.
 - Cases that have the same name are all refused, since they might be versions of one appeal.
   Capitals, extra spaces and invisible characters don't make a name different, but accents do.
 - A case is refused if any version's count runs past the year 9999, even with a review pending.

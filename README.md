@@ -65,8 +65,10 @@ The closures have a line for each day or range, as in `2026-04-03: Good Friday` 
 A case has one decision and one appeal, and any number of reviews and extensions, which are applied
 in the order that they're listed. Any of its dates can be disputed, with a source for each version
 if you like, as in `2026-03-02 (revenue's log) or 2026-03-10 (postmark)`. A date that's only in a
-source, or in a closure's reason, wouldn't be counted, so it's refused. Put such a remark in a
-comment.
+source, or in a closure's reason, wouldn't be counted, so it's refused. So is the word `or` or `to`
+there if the next word begins with a digit, as in `(or 10 March)`, unless that's a DATE that the
+line counts. Put such a remark in a comment. Other words are plain, so a date in another form is
+neither counted nor refused in `(postmarked 10 March)`, `(or March 10)` or `Easter, until 6 April`.
 
 A date that's only known within a span is written with `to`, and one source if you like, as in
 `appeal received: 2026-04-03 to 2026-04-07 (drop box)`. Each of its days, open or closed, is a
@@ -154,6 +156,7 @@ proofs rely on that check.
 
 ## What's only tested
 - Finding where each line ends, and evening out capitals and spaces, in names too.
+- Finding an `or` or a `to` before a number in a source or a reason.
 - Which day of the week or unit of time each word names.
 - That sound rules and cases are accepted when they're read, and that their reading and the report
   don't crash. The same goes for the calls to Python.

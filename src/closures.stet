@@ -91,7 +91,9 @@ spec fn Closure.is_named_by(self, line: Line) -> Bool {
 }
 
 spec fn has_only_days_between(text: Str, first: Day, last: Day) -> Bool {
-  every date in days.dates_in(text) { days.spelled_by(date) is some(day) and first <= day <= last }
+  days.find_joiner_of_number(text) is none and every date in days.dates_in(text) {
+    days.spelled_by(date) is some(day) and first <= day <= last
+  }
 }
 
 spec fn is_sound(line: Line) -> Bool {
@@ -120,6 +122,13 @@ fn parse_closure(line: Line) -> Closure {
         "{date} is inside the reason (closed days go before the colon, and a remark in a comment)"
       )
     }
+  }
+
+  if days.find_joiner_of_number(line.value) is some(word) {
+    fail line.mistake(
+      "the reason has \"{word}\" before a number, which may be a date "
+        + "(closed days go before the colon, and a remark in a comment)"
+    )
   }
 
   Closure {

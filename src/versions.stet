@@ -135,6 +135,14 @@ fn refuse_other_dates(line: Line, versions: [Version]) {
       )
     }
   }
+
+  // Outside its sources, the line has only dates after these words.
+  if days.find_joiner_of_number(line.value) is some(word) {
+    fail line.mistake(
+      "a source has \"{word}\" before a number, which may be a date "
+        + "(another version goes outside the parentheses, and a remark in a comment)"
+    )
+  }
 }
 
 fn add_version(edit versions: List<Version>, day: Day, source: Str) {
@@ -158,7 +166,7 @@ pub spec fn RecordedDate.records(self, line: Line) -> Bool {
 }
 
 spec fn has_every_date(versions: [Version], line: Line) -> Bool {
-  every date in days.dates_in(line.value) {
+  days.find_joiner_of_number(line.value) is none and every date in days.dates_in(line.value) {
     any version in versions { days.spelled_by(date) == version.day }
   }
 }
