@@ -111,3 +111,24 @@ test "a source or a reason is refused just when it may hold a day that isn't cou
     expect is_read(() => { _ = closures.parse(closure.replace("_", text)) }) == is_plain
   }
 }
+
+// It's in time if an extension is counted.
+fn run_with_name(name: Str) -> CommandResult {
+  events = "decision sent by email: 2026-03-02\nappeal received: 2026-04-20"
+  run_on(usual_rules, "case: {name}\n{events}")
+}
+
+test "an extension can't be lost in a case's name" with scenarios {
+  name = each("C extension until: 2026-05-01", "TC/30 Extension by: 30 days")
+  expect run_with_name(name) == CommandResult {
+    exit_code: 1,
+    stderr: "in-time: cases:1: the name has an event in it (each event goes on its own line), "
+      + "so case \"{name}\" has no verdict\n",
+  }
+}
+
+test "a name may have a colon, or an event's words without one" with scenarios {
+  name = each("Re: Smith", "Re: Smith, extension refused", "Re: decision sent by post")
+  ran = run_with_name(name)
+  expect ran.stdout.starts_with("Case {name}: LATE\n") and ran.exit_code == 0
+}
