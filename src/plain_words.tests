@@ -1,7 +1,8 @@
 // Sources, reasons and names are plain words, so what the clerk meant to record mustn't hide there.
 import server/scenarios { CommandResult }
+import ./cases
 import ./closures
-import ./helpers { case_of, run_on, usual_rules }
+import ./helpers { case_of, run_on, usual_rules, usual_tribunal }
 
 // It's in time if the decision was sent on 10 March.
 fn run_with_decision(sent: Str) -> CommandResult {
@@ -131,4 +132,29 @@ test "a name may have a colon, or an event's words without one" with scenarios {
   name = each("Re: Smith", "Re: Smith, extension refused", "Re: decision sent by post")
   ran = run_with_name(name)
   expect ran.stdout.starts_with("Case {name}: LATE\n") and ran.exit_code == 0
+}
+
+const every_event: List<Text> = [
+  "decision sent by post: 2026-03-02",
+  "review requested: 2026-04-10",
+  "late request accepted: 2026-04-13",
+  "review outcome sent by registered post: 2026-05-11",
+  "review withdrawn: 2026-05-11",
+  "extension until: 2026-07-01",
+  "extension by: 14 days",
+  "appeal received: 2026-07-02",
+]
+
+test "any event that's run into a name is refused, and the same words with no colon aren't" {
+  event = every_event[each(0..every_event.size)]
+  space = each(" ", " \t ", "\u{a0}")
+  before_colon = each("", space)
+  typed = each(event, event.upper_ascii()).replace(" ", space).replace(":", "{before_colon}:")
+  name = each("", "C", "C ", "Re: Smith, ")
+
+  events = "decision sent by email: 2026-03-02\nappeal received: 2026-04-20"
+  for (written, is_plain) in [(typed, false), (typed.replace(":", ""), true)] {
+    entry = cases.split("case: {name}{written}\n{events}")[0]
+    expect is_read(() => { _ = entry.parse(usual_tribunal().methods) }) == is_plain
+  }
 }
