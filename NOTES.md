@@ -59,6 +59,8 @@ None.
 - In a source or a reason, a word is a run of letters and digits in any alphabet, and whatever else
   is between two words is passed over. So `log/or 10 March`, `to: 6 April` and `1-to-1` are refused,
   and `door 5` isn't.
+- An event's key is found in a case's name even if it's run into the word before it, and even if its
+  method isn't in the rules. So `Decision sent by mistake: Smith` is refused as a name.
 - Cases that have the same name are all refused, since they might be versions of one appeal.
   Capitals, extra spaces and invisible characters don't make a name different, but accents do.
 - A case is refused if any version's count runs past the year 9999, even with a review pending.

@@ -52,7 +52,7 @@ The closures have a line for each day or range, as in `2026-04-03: Good Friday` 
 
 | In the cases | Value |
 |-|-|
-| `case:` | A name, which begins each case |
+| `case:` | A name, which begins each case. It's refused if it has an event's key with its colon, as in `C extension until: 2026-05-01`, but `Re: Smith` is a good name |
 | `decision sent by METHOD:` | A DATE |
 | `review requested:` | The DATE on which the request arrived. It opens a review |
 | `late request accepted:` | A DATE. The open review's request was let in |
@@ -156,7 +156,7 @@ proofs rely on that check.
 
 ## What's only tested
 - Finding where each line ends, and evening out capitals and spaces, in names too.
-- Finding an `or` or a `to` before a number in a source or a reason.
+- Finding an `or` or a `to` before a number in a source or a reason, or an event's key in a name.
 - Which day of the week or unit of time each word names.
 - That sound rules and cases are accepted when they're read, and that their reading and the report
   don't crash. The same goes for the calls to Python.

@@ -181,6 +181,9 @@ pub fn Entry.parse(self, methods: [Method]) -> Case {
 
   // They might be two versions of one appeal, and then neither could be called late by itself.
   if @is_name_shared { fail @heading.mistake("another case has the same name") }
+  if has_event_in_name(@heading) {
+    fail @heading.mistake("the name has an event in it (each event goes on its own line)")
+  }
 
   var dates = List<RecordedDate>(), changes = List<Change<DateId>>()
   var decision: Notice<DateId>? = none, received: DateId? = none
@@ -241,6 +244,29 @@ pub fn Entry.parse(self, methods: [Method]) -> Case {
       received: received else fail @missing("appeal received"),
     },
   }
+}
+
+const keys_before_method: List<Text> = ["decision sent by ", "review outcome sent by "]
+
+const whole_keys: List<Text> = [
+  "review requested",
+  "late request accepted",
+  "review withdrawn",
+  "extension until",
+  "extension by",
+  "appeal received",
+]
+
+// An event whose line has run into the heading wouldn't be counted.
+fn has_event_in_name(heading: Line) -> Bool {
+  if not heading.value.has(':') { return false }
+
+  name = name_key(heading)
+  name.cut_last(':').0.split(':').any(before_colon => {
+    words = before_colon.trim()
+    whole_keys.any(key => words.ends_with(key))
+      or keys_before_method.any(key => words.contains(key))
+  })
 }
 
 fn refuse_reviews_out_of_order(body: [Line]) {
