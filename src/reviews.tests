@@ -480,3 +480,41 @@ test "a review at the calendar's end is refused only if it has to be counted" wi
     stderr: "in-time: cases:1: the counting runs past the year 9999, so case \"A\" has no verdict\n",
   }
 }
+
+test "an outcome needs its own request, unless the case records none" with scenarios {
+  events = """
+    case: Outcome first
+    decision sent by email: 2026-03-02
+    review outcome sent by email: 2026-04-10
+    review requested: 2026-03-10
+    appeal received: 2026-12-01
+
+    case: Pasted twice
+    decision sent by email: 2026-03-02
+    review requested: 2026-04-10
+    review outcome sent by email: 2026-05-10
+    review outcome sent by email: 2026-05-10
+    appeal received: 2026-05-20
+
+    case: In order
+    decision sent by email: 2026-03-02
+    review requested: 2026-03-10
+    review outcome sent by email: 2026-04-10
+    appeal received: 2026-12-01
+
+    case: No request
+    decision sent by email: 2026-03-02
+    review outcome sent by email: 2026-04-10
+    review outcome sent by email: 2026-05-12
+    appeal received: 2026-06-12
+    """
+  stray = "no review is open (each outcome needs its own request above it)"
+  refusals = """
+    in-time: cases:3: {stray}, so case "Outcome first" has no verdict
+    in-time: cases:11: {stray}, so case "Pasted twice" has no verdict
+    """
+  ran = run_on(each(usual_rules, lapsing_rules), events)
+  expect ran.stdout.lines().filter(line => line.starts_with("Case "))
+    == ["Case In order: LATE", "Case No request: IN TIME"]
+  expect ran.stderr == refusals + "\n" and ran.exit_code == 1
+}
