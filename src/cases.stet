@@ -177,6 +177,9 @@ pub fn Entry.parse(self, methods: [Method]) -> Case {
   claim if @is_name_shared { fails }
   claim if succeeds { has_reviews_in_order(@body) }
 
+  // If a case records a request, none of its outcomes can give time without one of its own.
+  claim if succeeds and has_request(@body) { has_request_for_each_end(@body) }
+
   if @heading.value.is_empty() { fail @heading.mistake("the case has no name") }
 
   // They might be two versions of one appeal, and then neither could be called late by itself.
@@ -302,6 +305,20 @@ spec fn has_reviews_in_order(body: [Line]) -> Bool {
     }
   }
 }
+
+// Says that, reading from the top, the reviews that have ended never outnumber the requests.
+spec fn has_request_for_each_end(body: [Line]) -> Bool {
+  every size in 0..=body.size {
+    body[..size].count(line => is_outcome(line) or line.key == "review withdrawn")
+      <= body[..size].count(line => line.key == "review requested")
+  }
+}
+
+spec fn has_request(body: [Line]) -> Bool {
+  any line in body { line.key == "review requested" }
+}
+
+spec fn is_outcome(line: Line) -> Bool { line.key.starts_with("review outcome sent by ") }
 
 spec fn leaves_review_open(above: [Line]) -> Bool {
   latest_review_key(above) is "review requested" | "late request accepted"
