@@ -19,6 +19,7 @@ None.
     that review.
 11. A span of one day gives the same report as that date alone.
 12. A span that's written wrongly never leads to a verdict.
+13. In a case that records a request, no verdict rests on an outcome that has no request of its own.
 
 ## Other rules that a user would notice
 - A period of months ends on the day with the starting day's number, so a month from 28 February
@@ -30,7 +31,8 @@ None.
   the day after sending, and an extension on the day after the deadline.
 - An extension by a period runs from the deadline then in force, after any move off a closed day.
 - If a restarted clock runs out before the deadline in force, the later deadline stands.
-- An extension, or an outcome with no open review, counts even if it came after the time had run out.
+- An extension, or an outcome in a case with no request, counts even if it came after the time had
+  run out.
 - A request for a review counts if it arrived by the deadline in force at its line, or is accepted.
   Otherwise its review does nothing, however it ends, though extensions below it still apply.
 - If the request counts, the clock restarts from the outcome's delivery or on the day of the

@@ -56,7 +56,7 @@ The closures have a line for each day or range, as in `2026-04-03: Good Friday` 
 | `decision sent by METHOD:` | A DATE |
 | `review requested:` | The DATE on which the request arrived. It opens a review |
 | `late request accepted:` | A DATE. The open review's request was let in |
-| `review outcome sent by METHOD:` | A DATE. It ends any open review, and the clock restarts when it's delivered |
+| `review outcome sent by METHOD:` | A DATE. It ends the open review, and the clock restarts when it's delivered |
 | `review withdrawn:` | A DATE. It ends the open review, and the clock restarts on that day |
 | `extension until:` | A DATE |
 | `extension by:` | A PERIOD, from the deadline in force |
@@ -91,9 +91,11 @@ marked `a day inside the span`.
 A request counts if it arrived by the deadline in force at its line, or if it's accepted. If it
 doesn't count, its review does nothing, however it ends. If it counts and no end is recorded, the
 review lapses, which works as a withdrawal at the request's line. If the rules have no lapse, it's
-pending, and the appeal is in time whenever it arrived. An outcome with no open review always
-restarts the clock. A case is refused if it has a request while a review is open, an acceptance or
-a withdrawal while none is, or two acceptances of one request.
+pending, and the appeal is in time whenever it arrived. In a case that records no request, each
+outcome is a whole review, and always restarts the clock. In any other, each outcome needs its own
+request above it, and the case is refused if one comes while no review is open. A case is also
+refused if it has a request while a review is open, an acceptance or a withdrawal while none is, or
+two acceptances of one request.
 
 Every combination of versions is counted, and is printed unless it has a day inside a span, so each
 disputed date at least doubles a case's report. Ten in one case take 0.1 seconds, and sixteen take 3
@@ -111,7 +113,7 @@ Reading, for a file or a case that's accepted:
 - Each event belongs to the case that it's written under, and reviews and extensions keep their
   order. Cases that have the same name are refused.
 - No request comes while a review is open, no acceptance or withdrawal comes while none is, and no
-  request is accepted twice.
+  request is accepted twice. If a case has a request, each outcome has its own request above it.
 - A date with `to` outside parentheses is one span of 1 to 90 days, with at most a source after it,
   and its versions are just those days. So a span that's written wrongly never leads to a verdict,
   as long as it has that `to`.
@@ -128,7 +130,7 @@ Counting, under each combination of versions:
 - Requests count, and reviews restart the clock, lapse or stay pending, just as described above.
 - A deadline on a closed day moves to the next open one, and no further.
 - Adding an extension never makes the final deadline earlier or a timely appeal late. Nor does
-  adding a whole review, or just an outcome, at a point where no review is open.
+  adding a whole review at a point where none is open, or an outcome to a case with no request.
 - A late request that isn't accepted leaves the deadline and the answer just as they would be without
   its review.
 - An appeal is never late if it arrives by a date that was granted, or by a day on which a review

@@ -274,11 +274,19 @@ fn has_event_in_name(heading: Line) -> Bool {
 
 fn refuse_reviews_out_of_order(body: [Line]) {
   claim succeeds == has_reviews_in_order(body)
+  claim if succeeds and has_request(body) { has_request_for_each_end(body) }
 
+  has_any_request = body.any(line => line.key == "review requested")
   var is_open = false, is_accepted = false
   for at, line in body {
     invariant is_open == leaves_review_open(body[..at])
     invariant is_accepted == (latest_review_key(body[..at]) == "late request accepted")
+
+    // Only the open review's request is still without an end.
+    invariant if has_any_request {
+      has_request_for_each_end(body[..at])
+        and count_ends(body[..at]) + Int(is_open) == count_requests(body[..at])
+    }
 
     if line.key == "review requested" {
       if is_open { fail line.mistake("a review is already open") }
@@ -289,6 +297,10 @@ fn refuse_reviews_out_of_order(body: [Line]) {
       is_accepted = true
     } else if line.key == "review withdrawn" or line.key.starts_with("review outcome sent by ") {
       if line.key == "review withdrawn" and not is_open { fail line.mistake("no review is open") }
+      if has_any_request and not is_open {
+        fail line.mistake("no review is open (each outcome needs its own request above it)")
+      }
+
       is_open = false
       is_accepted = false
     }
@@ -301,18 +313,21 @@ spec fn has_reviews_in_order(body: [Line]) -> Bool {
       "review requested" => not leaves_review_open(body[..at])
       "late request accepted" => latest_review_key(body[..at]) == "review requested"
       "review withdrawn" => leaves_review_open(body[..at])
-      else => true
+      else => if is_outcome(line) and has_request(body) { leaves_review_open(body[..at]) }
     }
   }
 }
 
 // Says that, reading from the top, the reviews that have ended never outnumber the requests.
 spec fn has_request_for_each_end(body: [Line]) -> Bool {
-  every size in 0..=body.size {
-    body[..size].count(line => is_outcome(line) or line.key == "review withdrawn")
-      <= body[..size].count(line => line.key == "review requested")
-  }
+  every size in 0..=body.size { count_ends(body[..size]) <= count_requests(body[..size]) }
 }
+
+spec fn count_ends(body: [Line]) -> Int {
+  body.count(line => is_outcome(line) or line.key == "review withdrawn")
+}
+
+spec fn count_requests(body: [Line]) -> Int { body.count(line => line.key == "review requested") }
 
 spec fn has_request(body: [Line]) -> Bool {
   any line in body { line.key == "review requested" }
@@ -327,7 +342,7 @@ spec fn leaves_review_open(above: [Line]) -> Bool {
 spec fn latest_review_key(above: [Line]) -> Str {
   last = above.last() else return ""
   is_review = last.key is "review requested" | "late request accepted" | "review withdrawn"
-    or last.key.starts_with("review outcome sent by ")
+    or is_outcome(last)
   if is_review { last.key } else { latest_review_key(above[..above.size - 1]) }
 }
 

@@ -62,7 +62,14 @@ const outcome = "review outcome sent by post"
 test "a request is refused while a review is open" {
   expect refusal_with([request, request]) == "4: a review is already open"
   expect refusal_with([request, "extension until", request]) == "5: a review is already open"
-  expect refusal_with([outcome, request, outcome, outcome, request]) == "accepted"
+  expect refusal_with([request, outcome, request, outcome, request]) == "accepted"
+}
+
+test "an outcome is refused while no review is open, if the case has a request anywhere" {
+  stray = "no review is open (each outcome needs its own request above it)"
+  expect refusal_with([outcome, request, outcome, outcome, request]) == "3: {stray}"
+  expect refusal_with([request, each(outcome, withdrawal), outcome]) == "5: {stray}"
+  expect refusal_with([outcome, "extension until", outcome]) == "accepted"
 }
 
 test "only an open review's request can be accepted, and only once" {

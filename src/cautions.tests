@@ -33,10 +33,11 @@ test "any of a review's dates is pointed out if it's before the decision or the 
     == [before_decision, before_request]
 }
 
-test "an outcome isn't compared with an earlier review's request" {
+test "a review isn't compared with an earlier review's request" {
   events = """
     review requested: 2026-03-10
     review withdrawn: 2026-03-11
+    review requested: 2026-03-08
     review outcome sent by post: 2026-03-09
     """
   expect cautions("2026-03-02", "2026-06-01", events).is_empty()

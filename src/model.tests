@@ -208,6 +208,7 @@ fn askings(happenings: [Happening]) -> List<Asking>? {
         found[found.size - 1].acceptance = at
       :review(_) | :withdrawal(_) if is_open => found[found.size - 1].end = at
       :request(_) | :acceptance(_) | :withdrawal(_) => return none
+      :review(_) if happenings.any(other => other is :request(_)) => return none
       :review(_) | :until(_) | :by(_) => {}
     }
   }
