@@ -43,6 +43,14 @@ test "a review isn't compared with an earlier review's request" {
   expect cautions("2026-03-02", "2026-06-01", events).is_empty()
 }
 
+const early_extension = "Check the dates: an extension is dated before the decision."
+
+test "an extension with last year's date is pointed out, under any version" {
+  granted = each("2025-04-15", "2026-04-15 or 2025-04-15")
+  expect cautions("2026-03-02", "2026-04-08", "extension until: {granted}") == [early_extension]
+  expect cautions("2026-03-02", "2026-04-01", "extension until: 2026-03-02").is_empty()
+}
+
 test "a late appeal in a year with no closures is pointed out" {
   expect cautions("2026-12-10", "2027-01-12")
     == ["Check the closures: none is listed as beginning in 2027."]
