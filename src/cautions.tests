@@ -2,7 +2,11 @@ import ./helpers { case_of, usual_closures, usual_tribunal }
 import ./selection
 
 fn cautions(sent: Str, received: Str, changes: Str = "") -> List<Text> {
-  case = case_of("decision sent by email: {sent}\nappeal received: {received}\n{changes}")
+  cautions_on("decision sent by email: {sent}\nappeal received: {received}\n{changes}")
+}
+
+fn cautions_on(events: Str) -> List<Text> {
+  case = case_of(events)
   finding = verdicts.decide(usual_tribunal(), case)
   find(usual_closures(), finding, selection.shown_trials(case.dates, finding.trials))
 }
@@ -49,6 +53,37 @@ test "an extension with last year's date is pointed out, under any version" {
   granted = each("2025-04-15", "2026-04-15 or 2025-04-15")
   expect cautions("2026-03-02", "2026-04-08", "extension until: {granted}") == [early_extension]
   expect cautions("2026-03-02", "2026-04-01", "extension until: 2026-03-02").is_empty()
+}
+
+// Every kind of event that has a date, apart from the decision.
+const dated_events: List<Text> = [
+  "extension until",
+  "review requested",
+  "late request accepted",
+  "review outcome sent by post",
+  "review requested",
+  "review withdrawn",
+  "extension until",
+  "appeal received",
+]
+
+test "any event is pointed out just when a version of it is before one of the decision" {
+  sent = each("2026-03-02", "2026-02-20 or 2026-03-02", "2026-02-27 to 2026-03-02")
+  (typed, is_before) = each(
+    ("2026-03-01", true),
+    ("2026-03-20 or 2025-03-20", true),
+    ("2026-03-01 to 2026-03-04", true),
+    ("2026-03-02", false),
+  )
+
+  mistyped = each(0..dated_events.size)
+  var events = "decision sent by email: {sent}\n"
+  for at, event in dated_events {
+    events.add("{event}: {if at == mistyped { typed } else { "2026-03-20" }}\n")
+  }
+
+  expect cautions_on(events).count(caution => caution.ends_with("before the decision."))
+    == Int(is_before)
 }
 
 test "a late appeal in a year with no closures is pointed out" {

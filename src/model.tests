@@ -454,6 +454,12 @@ fn World.cautions(self, tellings: [Telling]) -> List<Text> {
       }
     }
 
+    for at, happening in @happenings {
+      if happening is :until(_) and @date_at(at, telling.dates) < telling.dates[0] {
+        found.push_unique("  Check the dates: an extension is dated before the decision.")
+      }
+    }
+
     // Every holiday begins in 2028, as every count does.
     year = if @holidays.is_empty() { 2028 } else { 2029 }
     if telling.is_late() and telling.sheet.deadline.year >= year {
