@@ -46,8 +46,9 @@ None.
 - An appeal that arrives before the clock starts is in time. One that arrives on a closed day counts
   as arriving on that day.
 - A verdict has a caution, which doesn't alter it, if under some version the appeal or a review is
-  dated before the decision, an acceptance, outcome or withdrawal is dated before its request, or
-  the appeal is late and no closure begins in some year of its count.
+  dated before the decision, an acceptance, outcome or withdrawal is dated before its request, an
+  extension runs until a day before the decision was sent, or the appeal is late and no closure
+  begins in some year of its count. A version's cautions come in that order.
 - Versions of a date that name the same day are one version.
 - The verdict, the cautions, which disputes matter and the answer in each `If` line go by every day
   of each span. The numbers in "1 of the 2 versions" and "Version 1 of 2" go by what's shown.

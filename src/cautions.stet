@@ -33,6 +33,10 @@ fn add_cautions(edit found: List<Text>, closures: Closures, count: Count) {
     found.push_unique("Check the dates: a review is dated before its request.")
   }
 
+  if timeline.changes.any(change => change is :extension_until(day) and day < decided) {
+    found.push_unique("Check the dates: an extension is dated before the decision.")
+  }
+
   // A missing closure can only make a deadline too early, so it only matters to a late appeal.
   if count.is_late() and unlisted_year(closures, count) is some(year) {
     found.push_unique("Check the closures: none is listed as beginning in {year}.")
