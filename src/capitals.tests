@@ -1,6 +1,9 @@
 // Capitals don't matter in a method's name or a case's, in any alphabet.
+import unicode
 import server/scenarios { CommandResult }
+import ./cases
 import ./helpers { run_on, usual_rules }
+import ./tribunal
 
 fn rules_with(methods: [Str]) -> Text {
   usual_rules + methods.map(method => "\ndelivery by {method}: same day").join("")
@@ -49,4 +52,64 @@ test "cases whose names differ in a Turkish capital are both refused" with scena
 test "other accents make a name different" with scenarios {
   ran = run_on(usual_rules, timely_case("Müller") + timely_case("Muller"))
   expect ran.stdout.count(": IN TIME\n") == 2 and ran.exit_code == 0
+}
+
+// Tries the two names in each place where names are compared.
+fn expect_sameness(first: Str, second: Str, is_same: Bool) {
+  entries = cases.split(timely_case(first) + timely_case(second))
+  expect entries.map(entry => entry.is_name_shared) == [is_same, is_same]
+
+  expect has_verdict([first, second], timely_case("A")) == not is_same
+  expect has_verdict([first], timely_case("A", second)) == is_same
+  outcome = "review outcome sent by {second}: 2026-03-20"
+  expect has_verdict([first], timely_case("A") + outcome) == is_same
+}
+
+fn has_verdict(methods: [Str], events: Str) -> Bool {
+  _ = cases.split(events)[0].parse(tribunal.parse(rules_with(methods), []).methods) catch _ {
+    return false
+  }
+
+  true
+}
+
+// Each row is one letter, however it's spelled. No two rows are, and no two make a third.
+table Letter | small: Str | capital: Str | other_small: Str  | other_capital: Str {
+  i          | "i"        | "I"          | "ı"               | "İ"
+  underdot_i | "ị"        | "Ị"          | "i\u{307}\u{323}" | "İ\u{323}"
+  acute_i    | "í"        | "Í"          | "ı\u{301}"        | "İ\u{301}"
+  u          | "u"        | "U"          | "u"               | "U"
+  umlaut_u   | "ü"        | "Ü"          | "u\u{308}"        | "U\u{308}"
+  z          | "z"        | "Z"          | "z"               | "Z"
+  dotted_z   | "ż"        | "Ż"          | "z\u{307}"        | "Z\u{307}"
+  sharp_s    | "ß"        | "SS"         | "ss"              | "ẞ"
+  sigma      | "σ"        | "Σ"          | "ς"               | "Σ"
+  zhe        | "ж"        | "Ж"          | "ж"               | "Ж"
+}
+
+type Spelling = Int where 0 <= it < 4
+type Name = List<(Letter, Spelling, Spelling)> where 1 <= it.size <= 3
+
+fn Letter.spelled(self, spelling: Spelling) -> Str {
+  [@small, @capital, @other_small, @other_capital][spelling]
+}
+
+test "two names are the same just when they have the same letters" (name: Name, last: Letter?) {
+  var retyped = name
+  if last is some(letter) { retyped[name.size - 1].0 = letter }
+  expect_sameness(
+    name.map(((letter, spelling, _)) => letter.spelled(spelling)).join(""),
+    retyped.map(((letter, _, spelling)) => letter.spelled(spelling)).join(""),
+    is_same: retyped == name,
+  )
+}
+
+test "every letter that has a capital is the same name with it and without" {
+  for code in 0..0x20000 {
+    char = Char.of(u32(code)) else continue
+    name = "x{char}"
+    for retyped in [unicode.upper(name), unicode.lower(name), "X{unicode.title_char(char)}"] {
+      if retyped[1..] != name[1..] { expect_sameness(name, retyped, is_same: true) }
+    }
+  }
 }
