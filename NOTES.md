@@ -20,6 +20,8 @@ None.
 11. A span of one day gives the same report as that date alone.
 12. A span that's written wrongly never leads to a verdict.
 13. In a case that records a request, no verdict rests on an outcome that has no request of its own.
+14. Changing only the capitals of a method's name or a case's name never changes a verdict, or
+    whether there is one.
 
 ## Other rules that a user would notice
 - A period of months ends on the day with the starting day's number, so a month from 28 February
@@ -66,9 +68,13 @@ None.
   method isn't in the rules. So `Decision sent by mistake: Smith` is refused as a name.
 - Cases that have the same name are all refused, since they might be versions of one appeal.
   Capitals, extra spaces and invisible characters don't make a name different, but accents do.
+- In the name of a case or a method, `ß` is the same as `SS` and so as `ss`, and an accent is the
+  same whether or not it's typed apart from its letter.
+- The counting shows a method as the rules spell it, and a line about a dispute as the case does.
+  In both, only A to Z are put in lower case.
 - A case is refused if any version's count runs past the year 9999, even with a review pending.
 - Rules that close every day of the week are refused, and so is a file with no cases. The list of
   closures may be empty.
 - A line ends at LF, CR, a vertical tab, a form feed or any of Unicode's line separators.
-- Capitals and extra spaces don't matter in keys, periods, `or`, `to` and the rules' other words. An
-  allowance of `0 days` means `same day`.
+- Capitals and extra spaces don't matter in keys, periods, `or`, `to` and the rules' other words,
+  but `İ` and `ı` only stand for `i` in a name. An allowance of `0 days` means `same day`.

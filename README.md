@@ -37,6 +37,8 @@ line couldn't be used, and 3 if output was lost.
 ## The three files
 They're UTF-8 text, with lines of `key: value`. Blank lines and lines that begin with `#` are
 skipped. A DATE is YYYY-MM-DD, and a PERIOD is like `30 days`, `2 open days` or `1 month`.
+Capitals don't matter in a method's name or a case's, in any alphabet, and `I`, `i`, `İ` and `ı`
+are one letter there. Other accents make a name different.
 
 | In the rules | Value |
 |-|-|
@@ -157,7 +159,8 @@ checked against Stet's own calendar, and one that differs stops the run with exi
 proofs rely on that check.
 
 ## What's only tested
-- Finding where each line ends, and evening out capitals and spaces, in names too.
+- Finding where each line ends, and evening out capitals and spaces. So that capitals don't matter in
+  a name is only tested, though on every letter that has one.
 - Finding an `or` or a `to` before a number in a source or a reason, or an event's key in a name.
 - Which day of the week or unit of time each word names.
 - That sound rules and cases are accepted when they're read, and that their reading and the report

@@ -3,6 +3,7 @@ import unicode
 import ./counting { Change, Notice, Timeline }
 import ./days { Day }
 import ./lines { Line, Mistake }
+import ./names
 import ./periods
 import ./tribunal { Method }
 import ./versions { RecordedDate }
@@ -157,7 +158,7 @@ fn name_key(heading: Line) -> Text {
     if not unicode.is_default_ignorable(char) { visible.push_char(char) }
   }
 
-  unicode.name_key(unicode.words(visible).join(" "))
+  names.without_capitals(unicode.words(visible).join(" "))
 }
 
 spec fn lines_of(entries: [Entry]) -> [Line] {
@@ -399,7 +400,8 @@ spec fn is_notice(
 ) -> Bool {
   notice.sent == id
     and methods.has(notice.method)
-    and line.key == event + " sent by " + notice.method.name
+    and line.key.strip_prefix(event + " sent by ") is some(name)
+    and notice.method.is_named(name)
 }
 
 spec fn is_decision(line: Line) -> Bool { line.key.starts_with("decision sent by ") }
@@ -414,6 +416,6 @@ fn record(edit dates: List<RecordedDate>, line: Line) -> DateId {
 fn Entry.missing(self, key: Str) -> Mistake { @heading.mistake("there's no \"{key}\" line") }
 
 fn find_method(line: Line, name: Str, methods: [Method]) -> Method {
-  methods.first_where(method => method.name == name)
+  methods.first_where(method => method.is_named(name))
     else fail line.mistake("the rules have no \"delivery by {name}\"")
 }

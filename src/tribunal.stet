@@ -2,6 +2,7 @@
 import ./closures { Closure, Closures }
 import ./days { Weekday }
 import ./lines { Line, Mistake }
+import ./names
 import ./periods { DayOne, Period }
 
 // A way of sending a notice, and when such a notice counts as delivered.
@@ -9,6 +10,10 @@ pub data Method {
   name: Text,
   allowance: Period?,    // none if it's delivered on the day that it's sent
   needs_open_day: Bool,  // whether a delivery on a closed day waits for the next open one
+}
+
+pub fn Method.is_named(self, name: Str) -> Bool {
+  names.without_capitals(@name) == names.without_capitals(name)
 }
 
 pub data Tribunal {
@@ -100,7 +105,7 @@ spec fn are_named_by(weekdays: [Weekday], value: Str) -> Bool {
 }
 
 spec fn are_stated_by(methods: [Method], rules: [Line]) -> Bool {
-  methods.all_distinct(method => method.name) and every method in methods {
+  methods.all_distinct(method => names.without_capitals(method.name)) and every method in methods {
     any line in rules { method.is_stated_by(line) }
   }
 }
@@ -171,7 +176,7 @@ fn parse_methods(rules: [Line]) -> List<Method> {
   var methods = List<Method>()
   for line in rules {
     name = line.key.strip_prefix(method_prefix) else continue
-    if methods.any(method => method.name == name) { fail line.repeated() }
+    if methods.any(method => method.is_named(name)) { fail line.repeated() }
 
     value = lines.normalized(line.value)
     length = value.trim_suffix(", or the next open day")
