@@ -84,3 +84,21 @@ awk 'BEGIN {
 "$PROGRAM" rules closures reviews > out
 test "$(grep -c 'Review withdrawn, with no restart' out)" = 50000
 test "$(tail -n 1 out)" = '  Tue 2026-08-18  Appeal received on the last day'
+
+# A closure with no known end, below ten years of holidays, mustn't be walked a day at a time. This
+# takes a fraction of a second.
+for year in $(seq 2017 2026); do seq -f "$year-%02g-01: Holiday" 12; done > endless
+echo '2026-03-20 to 9999-12-31: Closed until further notice' >> endless
+awk 'BEGIN {
+  print "case: A\ndecision sent by post: 2026-01-12\nappeal received: 2026-02-11"
+  for (number = 0; number < 2000; number++) {
+    print "case: " number
+    print "decision sent by post: 2026-03-02"
+    print "appeal received: 2026-04-08"
+  }
+}' > stalled
+code=0
+timeout 20 "$PROGRAM" rules endless stalled > out 2> err || code=$?
+test "$code" = 1
+test "$(grep '^Case' out)" = 'Case A: IN TIME'
+test "$(grep -c 'the counting runs past the year 9999' err)" = 2000
