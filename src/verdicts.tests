@@ -1,4 +1,5 @@
-import ./helpers { case_of, on, usual_tribunal }
+import ./helpers { case_of, on, usual_rules, usual_tribunal }
+import ./closures { Closure }
 
 // A decision that's emailed on 2026-03-02 has its deadline on 04-01, and one on 03-03 on 04-02.
 fn finding(sent: Str, received: Str, changes: Str = "") -> Finding {
@@ -52,4 +53,27 @@ test "a dispute matters even if neither of its versions settles the case" {
 test "a dispute matters even if it only does on a day inside a span" {
   expect not finding("2026-03-02 or 2026-03-03", "2026-04-01 or 2026-04-03").turns_on(0)
   expect finding("2026-03-02 or 2026-03-03", "2026-04-01 to 2026-04-03").turns_on(0)
+}
+
+// Walking this closure a day at a time, past so many others, is far more than a test may do.
+test "a count that reaches a closure with no end is given up at once, however it gets there" {
+  holidays = List.filled_by(5000, at => Closure { first: at * 4, last: at * 4, reason: "Holiday" })
+  endless = Closure { first: on("2026-03-20"), last: days.last_day, reason: "Until further notice" }
+
+  rules = tribunal.parse("{usual_rules}\nreview lapses after: 20 open days", holidays + [endless])
+
+  decided = "decision sent by email: 2026-01-12"
+  events = each(
+    "decision sent by email: 2026-03-02",
+    "decision sent by post: 2026-03-19",
+    "decision sent by courier: 2026-03-19",
+    "{decided}\nreview outcome sent by post: 2026-03-19",
+    "{decided}\nreview requested: 2026-02-11",
+    "{decided}\nreview requested: 2026-02-11\nlate request accepted: 2026-03-19",
+    "{decided}\nreview requested: 2026-02-11\nreview withdrawn: 2026-03-02",
+    "{decided}\nextension until: 2026-03-20",
+    "{decided}\nextension by: 2 months",
+    "{decided}\nextension by: 40 open days",
+  )
+  expect decide(rules, case_of("{events}\nappeal received: 2026-04-08")) fails days.PastCalendar {}
 }
