@@ -64,8 +64,16 @@ pub fn Closures.first_open(self, from: Day) -> Day {
   claim terminates
 
   var day = from
-  while not @is_open(day) { day = days.add(day, 1) }
-  day
+  loop {
+    // A listed closure is passed in one step, since it may last for thousands of years.
+    last_closed = if @weekdays.has(days.weekday(day)) {
+      day
+    } else {
+      @listed.first_where(closure => closure.covers(day))?.last else return day
+    }
+
+    day = days.add(last_closed, 1)
+  }
 }
 
 // Reads lines such as "2026-04-03: Good Friday" and "2026-12-24 to 2027-01-01: Winter recess".

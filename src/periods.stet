@@ -182,7 +182,8 @@ fn end_of_open_days(first: Day, amount: Amount, closures: Closures) -> Day {
     invariant first <= day and left >= 1 and count_open(closures, first, day) + left == amount
     invariant nth_open(closures, day, left) == expected
 
-    if closures.is_open(day) { left -= 1 }
+    day = closures.first_open(day)
+    left -= 1
     if left == 0 { return day }
     day = days.add(day, 1)
   }
