@@ -122,26 +122,27 @@ fn parse_closure(line: Line) -> Closure {
   first = line.date(from)
   last = line.date(to else from)
   if last < first { fail line.mistake("the closure ends before it begins") }
-
-  // A date in the reason may be a day that the clerk meant to close, so it can't be passed over.
-  for date in days.find_dates(line.value) {
-    if not (first <= line.date(date) <= last) {
-      fail line.mistake(
-        "{date} is inside the reason (closed days go before the colon, and a remark in a comment)"
-      )
-    }
-  }
-
-  if days.find_joiner_of_number(line.value) is some(word) {
-    fail line.mistake(
-      "the reason has \"{word}\" before a number, which may be a date "
-        + "(closed days go before the colon, and a remark in a comment)"
-    )
-  }
+  refuse_other_days(line, first, last)
 
   Closure {
     first,
     last,
     reason: if line.value.is_empty() { "a listed closure" } else { line.value },
+  }
+}
+
+// A date in the reason may be a day that the clerk meant to close, so it can't be passed over.
+fn refuse_other_days(line: Line, first: Day, last: Day) {
+  claim succeeds == has_only_days_between(line.value, first, last)
+
+  advice = "(closed days go before the colon, and a remark in a comment)"
+  for date in days.find_dates(line.value) {
+    if not (first <= line.date(date) <= last) {
+      fail line.mistake("{date} is inside the reason {advice}")
+    }
+  }
+
+  if days.find_joiner_of_number(line.value) is some(word) {
+    fail line.mistake("the reason has \"{word}\" before a number, which may be a date {advice}")
   }
 }
