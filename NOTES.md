@@ -1,7 +1,11 @@
 # Notes
 
 ## Open questions about the spec
-None.
+1. Does punctuation after `or` or `to` hide the number that follows, in a source or a reason? It
+   doesn't, so that `to: 6 April` is refused. But then so are `1-to-1` and `ref TO/2026/0412`.
+2. Is `decision sent by METHOD:` an event's key in a case's name, if the rules have no such method?
+   It is, and so is an outcome's, so that a mistyped method can't hide an event. But then the name
+   `Decision sent by mistake: Smith` is refused.
 
 ## Rules that must always hold
 1. An appeal is called late only if it's late under every recorded version of the dates. Each day
@@ -62,10 +66,9 @@ None.
   are refused if a reason has a date that its line doesn't close. That goes for anything with the
   form YYYY-MM-DD, even if it's no real date or is part of a longer number.
 - In a source or a reason, a word is a run of letters and digits in any alphabet, and whatever else
-  is between two words is passed over. So `log/or 10 March`, `to: 6 April` and `1-to-1` are refused,
-  and `door 5` isn't.
-- An event's key is found in a case's name even if it's run into the word before it, and even if its
-  method isn't in the rules. So `Decision sent by mistake: Smith` is refused as a name.
+  is between two words is passed over. So `log/or 10 March` is refused, and `door 5` isn't.
+- An event's key is found in a case's name even if it's run into the word before it. A date in a
+  name is plain words.
 - Cases that have the same name are all refused, since they might be versions of one appeal.
   Capitals, extra spaces and invisible characters don't make a name different, but accents do.
 - In the name of a case or a method, `ß` is the same as `SS` and so as `ss`, and an accent is the
@@ -77,4 +80,4 @@ None.
   closures may be empty.
 - A line ends at LF, CR, a vertical tab, a form feed or any of Unicode's line separators.
 - Capitals and extra spaces don't matter in keys, periods, `or`, `to` and the rules' other words,
-  but `İ` and `ı` only stand for `i` in a name. An allowance of `0 days` means `same day`.
+  but `İ` and `ı` stand for `i` only in names. An allowance of `0 days` means `same day`.

@@ -50,7 +50,8 @@ are one letter there. Other accents make a name different.
 | `delivery by METHOD:` | `same day`, or a PERIOD after sending. Add `, or the next open day` if nothing counts as delivered on a closed day. Write a line for each method |
 
 The closures have a line for each day or range, as in `2026-04-03: Good Friday` and
-`2026-12-24 to 2027-01-01: Winter recess`.
+`2026-12-24 to 2027-01-01: Winter recess`. One with no known end can run to `9999-12-31`, and a case
+whose count reaches it then gets no verdict.
 
 | In the cases | Value |
 |-|-|
@@ -159,8 +160,8 @@ checked against Stet's own calendar, and one that differs stops the run with exi
 proofs rely on that check.
 
 ## What's only tested
-- Finding where each line ends, and evening out capitals and spaces. So that capitals don't matter in
-  a name is only tested, though on every letter that has one.
+- Finding where each line ends, and evening out capitals and spaces, which decides whether two names
+  are the same. That's tried on every letter that has a capital.
 - Finding an `or` or a `to` before a number in a source or a reason, or an event's key in a name.
 - Which day of the week or unit of time each word names.
 - That sound rules and cases are accepted when they're read, and that their reading and the report
@@ -169,6 +170,7 @@ proofs rely on that check.
   and version, the sources, the marks on a span's days and the rows of the counting.
 - That a span's report stays short, that a span of one day gives the same report as that date alone,
   and that cases with no span print as they did before there were spans.
+- That a count which runs into a closure with no end is refused quickly.
 - That each file is read from the right argument, that every case is printed, and the exit codes.
 
 src/model.tests runs the command on generated rules, closures and cases, and compares all that it
