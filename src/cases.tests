@@ -1,4 +1,5 @@
-import ./helpers { on, usual_tribunal }
+import server/scenarios { CommandResult }
+import ./helpers { easter_and_recess, on, run_on, usual_rules, usual_tribunal }
 
 const plain_case = """
   case: TC/1
@@ -154,4 +155,89 @@ test "each day of a span counts toward the 100,000" {
   expect refusal("appeal", "{spans} 2026-05-19\nappeal") == "accepted"
   expect refusal("appeal", "{spans} 2026-05-20\nappeal")
     == "1: its dates can be combined in more than 100,000 ways"
+}
+
+test "a wrong date is named before a review that's out of order above it" with scenarios {
+  events = """
+    case: TC/49
+    decision sent by email: 2026-01-12
+    review withdrawn: 2026-01-20
+    appeal received: 2026-02-30
+    """
+  expect run_on(usual_rules, events, closures: easter_and_recess) == CommandResult {
+    exit_code: 1,
+    stderr: `in-time: cases:4: "2026-02-30" isn't a real date in the form YYYY-MM-DD, `
+      + "so case \"TC/49\" has no verdict\n",
+  }
+}
+
+// Each step mends the mistake that was just named.
+test "of a case's several mistakes, the same one is always named" {
+  var text: Text = """
+    case: A extension by: 7 days
+    review withdrawn: 2026-03-20
+    review outcome sent by pigeon: 2026-02-30 (or 10 March, 2026-03-11)
+    appeal posted: 2026-04-07
+    {"extension until: 2026-05-01 or 2026-05-04\n".repeat(17)}
+    """
+  steps: List<(Text, Text, Text)> = [
+    ("1: the name has an event in it", " extension by: 7 days", ""),
+    (`3: "2026-02-30" isn't a real date`, "02-30", "03-30"),
+    ("3: 2026-03-11 is inside a source", ", 2026-03-11", ""),
+    (`3: a source has "or" before a number`, "or 10 March", "log"),
+    (`3: the rules have no "delivery by pigeon"`, "pigeon", "post"),
+    (`4: "appeal posted" isn't an event`, "appeal posted", "# appeal received"),
+    ("2: no review is open", "review withdrawn", "# decision sent by post"),
+    ("1: its dates can be combined in more than", " or 2026-05-04", ""),
+    (`1: there's no "decision sent by METHOD" line`, "# decision", "decision"),
+    (`1: there's no "appeal received" line`, "# appeal", "appeal"),
+  ]
+
+  for (named, wrong, mended) in steps {
+    expect refusal(plain_case, text).starts_with(named)
+    text = text.replace(wrong, mended)
+  }
+
+  expect refusal(plain_case, text) == "accepted"
+}
+
+test "each refused case is named with its own mistake, and the next is decided" with scenarios {
+  events = """
+    case: TC/50
+    decision sent by email: 2026-01-01 to 2026-02-16
+    extension until: 2026-03-01 to 2026-04-16
+    appeal received: 2026-03-01 to 2026-04-16
+
+    case: TC/51
+    decision sent by email: 2026-03-02 (ref TO/2026/0412)
+    appeal received: 2026-04-01
+
+    case: Decision sent by mistake: Smith
+    decision sent by email: 2026-03-02
+    appeal received: 2026-04-01
+
+    case: TC/52
+    decision sent by email: 2026-03-02
+    appeal received: 2026-04-01
+    """
+  printed = """
+    Case TC/52: IN TIME
+      Mon 2026-03-02  Decision sent by email
+      Mon 2026-03-02  Counts as delivered on the day that it was sent
+      Wed 2026-04-01  End of 30 days after delivery
+      Wed 2026-04-01  Deadline
+      Wed 2026-04-01  Appeal received on the last day
+    """
+  refusals = [
+    `1: its dates can be combined in more than 100,000 ways, so case "TC/50"`,
+    `7: a source has "TO" before a number, which may be a date (another version goes outside the `
+      + `parentheses, and a remark in a comment), so case "TC/51"`,
+    "10: the name has an event in it (each event goes on its own line), "
+      + `so case "Decision sent by mistake: Smith"`,
+  ]
+  expect run_on(usual_rules, events, closures: easter_and_recess) == CommandResult {
+    exit_code: 1,
+    stdout: printed + "\n",
+    stderr: refusals.map(words => "in-time: cases:{words} has no verdict\n").join(""),
+  }
 }

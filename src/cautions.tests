@@ -1,4 +1,5 @@
-import ./helpers { case_of, usual_closures, usual_tribunal }
+import server/scenarios { CommandResult }
+import ./helpers { case_of, easter_and_recess, run_on, usual_closures, usual_rules, usual_tribunal }
 import ./selection
 
 fn cautions(sent: Str, received: Str, changes: Str = "") -> List<Text> {
@@ -103,4 +104,49 @@ test "a caution that only applies inside a span is still given" {
   expect cautions("2026-11-02 or 2026-12-20", "2027-01-12").is_empty()
   expect cautions("2026-11-02 to 2026-12-20", "2027-01-12")
     == ["Check the closures: none is listed as beginning in 2027."]
+}
+
+test "each caution is printed in its order, above the counting" with scenarios {
+  events = """
+    case: TC/46
+    decision sent by email: 2026-03-02
+    review requested: 2026-03-10
+    review withdrawn: 2026-02-10
+    extension until: 2025-04-15
+    appeal received: 2026-02-27
+
+    case: TC/47
+    decision sent by email: 2026-12-10
+    appeal received: 2027-01-12
+    """
+  printed = """
+    Case TC/46: IN TIME
+      Check the dates: the appeal is dated before the decision.
+      Check the dates: a review is dated before the decision.
+      Check the dates: a review is dated before its request.
+      Check the dates: an extension is dated before the decision.
+      Mon 2026-03-02  Decision sent by email
+      Mon 2026-03-02  Counts as delivered on the day that it was sent
+      Wed 2026-04-01  End of 30 days after delivery
+      Wed 2026-04-01  Deadline
+      Tue 2026-03-10  Review requested 22 days before the deadline
+      Tue 2026-02-10  Clock restarts: review withdrawn
+      Tue 2026-03-10  End of 1 month after the review's end
+      Wed 2026-04-01  Deadline unchanged, as it was already later
+      Tue 2025-04-15  Extension granted until this day
+      Wed 2026-04-01  Deadline unchanged, as it was already later
+      Fri 2026-02-27  Appeal received 33 days before the deadline
+
+    Case TC/47: LATE
+      Check the closures: none is listed as beginning in 2027.
+      Thu 2026-12-10  Decision sent by email
+      Thu 2026-12-10  Counts as delivered on the day that it was sent
+      Sat 2027-01-09  End of 30 days after delivery
+      Sat 2027-01-09    Closed: Saturday
+      Sun 2027-01-10    Closed: Sunday
+      Mon 2027-01-11  Deadline, moved to the next open day
+      Tue 2027-01-12  Appeal received 1 day after the deadline
+    """
+  expect run_on(usual_rules, events, closures: easter_and_recess)
+    == CommandResult { stdout: printed + "\n" }
 }

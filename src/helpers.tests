@@ -42,6 +42,7 @@ pub fn case_of(events: Str) -> Case {
 }
 
 const easter = "2026-04-03: Good Friday\n2026-04-06: Easter Monday\n"
+pub const easter_and_recess = easter + "2026-12-24 to 2027-01-01: Winter recess\n"
 
 // Runs the command on the three files.
 pub fn run_on(rules: Str, events: Str, closures: Str = easter) -> CommandResult {

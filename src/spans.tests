@@ -1,6 +1,6 @@
 // Dates that are known only within a span, as the command prints them.
 import server/scenarios { CommandResult }
-import ./helpers { run_on, usual_rules }
+import ./helpers { easter_and_recess, run_on, usual_rules }
 
 test "a span's first and last days are shown, each with its source" with scenarios {
   events = """
@@ -378,4 +378,57 @@ test "a version isn't said to be late while a day that isn't shown would save it
   printed = outline(events)
   expect printed.contains("If Tue 2026-06-16: it depends on the other dates\n")
   expect printed.contains("in time under 1 of the 4 versions")
+}
+
+test "a day inside a span is counted in full when it's shown" with scenarios {
+  rules = usual_rules + "\nreview lapses after: 45 days"
+  events = """
+    case: TC/45
+    decision sent by email: 2026-03-02
+    review requested: 2026-03-20 to 2026-04-10 (drop box)
+    appeal received: 2026-06-16
+    """
+  printed = """
+    Case TC/45: DEPENDS ON A DISPUTED DATE
+      It's in time under 1 of the 3 versions of the dates, so it can't be called late.
+      The dispute over "review requested" (line 3) changes the answer:
+        If Fri 2026-03-20, the span's first day (drop box): late
+        If Wed 2026-04-01, a day inside the span (drop box): in time
+        If Fri 2026-04-10, the span's last day (drop box): late
+
+      Version 1 of 3: late
+        Taking "review requested" (line 3) as Fri 2026-03-20, the span's first day (drop box)
+        Mon 2026-03-02  Decision sent by email
+        Mon 2026-03-02  Counts as delivered on the day that it was sent
+        Wed 2026-04-01  End of 30 days after delivery
+        Wed 2026-04-01  Deadline
+        Fri 2026-03-20  Review requested 12 days before the deadline
+        Mon 2026-05-04  Clock restarts: review lapsed after 45 days
+        Thu 2026-06-04  End of 1 month after the review's end
+        Thu 2026-06-04  Deadline
+        Tue 2026-06-16  Appeal received 12 days after the deadline
+
+      Version 2 of 3: in time
+        Taking "review requested" (line 3) as Wed 2026-04-01, a day inside the span (drop box)
+        Mon 2026-03-02  Decision sent by email
+        Mon 2026-03-02  Counts as delivered on the day that it was sent
+        Wed 2026-04-01  End of 30 days after delivery
+        Wed 2026-04-01  Deadline
+        Wed 2026-04-01  Review requested on the last day
+        Sat 2026-05-16  Clock restarts: review lapsed after 45 days
+        Tue 2026-06-16  End of 1 month after the review's end
+        Tue 2026-06-16  Deadline
+        Tue 2026-06-16  Appeal received on the last day
+
+      Version 3 of 3: late
+        Taking "review requested" (line 3) as Fri 2026-04-10, the span's last day (drop box)
+        Mon 2026-03-02  Decision sent by email
+        Mon 2026-03-02  Counts as delivered on the day that it was sent
+        Wed 2026-04-01  End of 30 days after delivery
+        Wed 2026-04-01  Deadline
+        Fri 2026-04-10  Review requested 9 days after the deadline
+        Tue 2026-06-16  Appeal received 76 days after the deadline
+    """
+  expect run_on(rules, events, closures: easter_and_recess)
+    == CommandResult { stdout: printed + "\n" }
 }
