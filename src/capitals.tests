@@ -1,8 +1,8 @@
 // Capitals don't matter in a method's name or a case's, in any alphabet.
 import unicode
 import server/scenarios { CommandResult }
-import ./cases
-import ./helpers { run_on, usual_rules }
+import ./cases { Case }
+import ./helpers { is_read, run_on, usual_rules }
 import ./tribunal
 
 fn rules_with(methods: [Str]) -> Text {
@@ -59,18 +59,14 @@ fn expect_sameness(first: Str, second: Str, is_same: Bool) {
   entries = cases.split(timely_case(first) + timely_case(second))
   expect entries.map(entry => entry.is_name_shared) == [is_same, is_same]
 
-  expect has_verdict([first, second], timely_case("A")) == not is_same
-  expect has_verdict([first], timely_case("A", second)) == is_same
+  expect is_read(() => read_with([first, second], timely_case("A"))) == not is_same
+  expect is_read(() => read_with([first], timely_case("A", second))) == is_same
   outcome = "review outcome sent by {second}: 2026-03-20"
-  expect has_verdict([first], timely_case("A") + outcome) == is_same
+  expect is_read(() => read_with([first], timely_case("A") + outcome)) == is_same
 }
 
-fn has_verdict(methods: [Str], events: Str) -> Bool {
-  _ = cases.split(events)[0].parse(tribunal.parse(rules_with(methods), []).methods) catch _ {
-    return false
-  }
-
-  true
+fn read_with(methods: [Str], events: Str) -> Case {
+  cases.split(events)[0].parse(tribunal.parse(rules_with(methods), []).methods)
 }
 
 // Each row is one letter, however it's spelled. No two rows are, and no two make a third.

@@ -1,5 +1,5 @@
 import server/scenarios { CommandResult }
-import ./helpers { easter_and_recess, on, run_on, usual_rules, usual_tribunal }
+import ./helpers { BlankGap, easter_and_recess, on, refusal, run_on, usual_rules, usual_tribunal }
 
 const plain_case = """
   case: TC/1
@@ -11,13 +11,9 @@ fn read_cases(text: Str) -> List<Case> {
   split(text).map(entry => entry.parse(usual_tribunal().methods))
 }
 
-// Returns why the plain case is refused once some of its words are changed.
-fn refusal(words: Str, changed: Str) -> Text {
-  _ = read_cases(plain_case.replace(words, changed)) catch mistake {
-    return "{mistake.line else 0}: {mistake.message}"
-  }
-
-  "accepted"
+// Reads the plain case once some of its words are changed.
+fn edited_case(words: Str, changed: Str) -> List<Case> {
+  read_cases(plain_case.replace(words, changed))
 }
 
 test "a file holds several cases" {
@@ -30,29 +26,33 @@ test "a file holds several cases" {
 }
 
 test "a file has to begin with a case" {
-  expect refusal("case:", "#") == `2: a case begins with "case: NAME"`
-  expect refusal(plain_case, "# Nothing yet") == "0: there are no cases"
+  expect refusal(() => edited_case("case:", "#")) == `2: a case begins with "case: NAME"`
+  expect refusal(() => read_cases("# Nothing yet")) == "0: there are no cases"
 }
 
 test "a case needs a name, a decision and an appeal" {
-  expect refusal("TC/1", "") == "1: the case has no name"
-  expect refusal("decision", "#") == `1: there's no "decision sent by METHOD" line`
-  expect refusal("appeal", "#") == `1: there's no "appeal received" line`
+  expect refusal(() => edited_case("TC/1", "")) == "1: the case has no name"
+  expect refusal(() => edited_case("decision", "#"))
+    == `1: there's no "decision sent by METHOD" line`
+  expect refusal(() => edited_case("appeal", "#")) == `1: there's no "appeal received" line`
 }
 
 test "a line that's wrong or repeated is refused" {
-  expect refusal("post", "pigeon") == `2: the rules have no "delivery by pigeon"`
-  expect refusal("03-02", "02-29") == `2: "2026-02-29" isn't a real date in the form YYYY-MM-DD`
-  expect refusal("received", "posted") == `3: "appeal posted" isn't an event`
-  expect refusal("appeal received", "decision sent by email")
+  expect refusal(() => edited_case("post", "pigeon")) == `2: the rules have no "delivery by pigeon"`
+  expect refusal(() => edited_case("03-02", "02-29"))
+    == `2: "2026-02-29" isn't a real date in the form YYYY-MM-DD`
+  expect refusal(() => edited_case("received", "posted")) == `3: "appeal posted" isn't an event`
+  expect refusal(() => edited_case("appeal received", "decision sent by email"))
     == "3: the case already has a decision"
-  expect refusal("decision sent by post", "appeal received")
+  expect refusal(() => edited_case("decision sent by post", "appeal received"))
     == `3: "appeal received" is given twice`
 }
 
 // Returns why the plain case is refused with these events, which begin on line 3.
 fn refusal_with(events: [Str]) -> Text {
-  refusal("appeal", events.map(event => "{event}: 2026-03-20\n").join("") + "appeal")
+  refusal(
+    () => edited_case("appeal", events.map(event => "{event}: 2026-03-20\n").join("") + "appeal")
+  )
 }
 
 const request = "review requested"
@@ -106,16 +106,10 @@ table Word | plain: Str | capitals: Str | pasted: Str {
   bare     | "cafe"     | "Cafe"        | "ca\u{ad}fe"
 }
 
-table Gap  | text: Str {
-  space    | " "
-  spaces   | " \t "
-  no_break | "\u{a0}"
-}
-
 type Spelling = plain | capitals | pasted
 type Name = List<Word> where 1 <= it.size <= 2
 
-fn typed(name: Name, spelling: Spelling, gap: Gap) -> Text {
+fn typed(name: Name, spelling: Spelling, gap: BlankGap) -> Text {
   name
     .map(
       word => gap.text + match spelling {
@@ -128,7 +122,7 @@ fn typed(name: Name, spelling: Spelling, gap: Gap) -> Text {
 }
 
 test "a name is shared just when it has another's words, however they're typed" (
-  headings: List<(Name, Spelling, Gap)>,
+  headings: List<(Name, Spelling, BlankGap)>,
 ) {
   if headings.is_empty() { return }
   text = headings.map(((name, spelling, gap)) => "case:{typed(name, spelling, gap)}").join("\n")
@@ -138,22 +132,22 @@ test "a name is shared just when it has another's words, however they're typed" 
 
 test "a case with more versions than memory holds is refused" {
   disputes = "extension until: 2026-05-01 or 2026-05-04\n".repeat(each(24, 64, 1000))
-  expect refusal("appeal", "{disputes}appeal")
+  expect refusal(() => edited_case("appeal", "{disputes}appeal"))
     == "1: its dates can be combined in more than 100,000 ways"
 }
 
 test "a case may have just 100,000 versions" {
   ten_versions = List.filled_by(10, digit => "2026-05-1{digit}").join(" or ")
   disputes = "extension until: {ten_versions}\n".repeat(5)
-  expect refusal("appeal", "{disputes}appeal") == "accepted"
-  expect refusal("appeal", "{disputes.trim()} or 2026-05-20\nappeal")
+  expect refusal(() => edited_case("appeal", "{disputes}appeal")) == "accepted"
+  expect refusal(() => edited_case("appeal", "{disputes.trim()} or 2026-05-20\nappeal"))
     == "1: its dates can be combined in more than 100,000 ways"
 }
 
 test "each day of a span counts toward the 100,000" {
   spans = "extension until: 2026-05-10 to 2026-05-19\n".repeat(4) + "extension until: 2026-05-10 to"
-  expect refusal("appeal", "{spans} 2026-05-19\nappeal") == "accepted"
-  expect refusal("appeal", "{spans} 2026-05-20\nappeal")
+  expect refusal(() => edited_case("appeal", "{spans} 2026-05-19\nappeal")) == "accepted"
+  expect refusal(() => edited_case("appeal", "{spans} 2026-05-20\nappeal"))
     == "1: its dates can be combined in more than 100,000 ways"
 }
 
@@ -194,11 +188,11 @@ test "of a case's several mistakes, the same one is always named" {
   ]
 
   for (named, wrong, mended) in steps {
-    expect refusal(plain_case, text).starts_with(named)
+    expect refusal(() => read_cases(text)).starts_with(named)
     text = text.replace(wrong, mended)
   }
 
-  expect refusal(plain_case, text) == "accepted"
+  expect refusal(() => read_cases(text)) == "accepted"
 }
 
 test "each refused case is named with its own mistake, and the next is decided" with scenarios {

@@ -4,6 +4,7 @@ import server/scenarios { CommandResult, run_command }
 import ./cases { Case }
 import ./closures { Closure, Closures }
 import ./days { Day }
+import ./lines { Mistake }
 import ./main
 import ./tribunal { Tribunal }
 
@@ -34,6 +35,8 @@ pub const usual_rules = """
   delivery by courier: 3 days, or the next open day
   """
 
+pub const lapsing_rules = usual_rules + "\nreview lapses after: 45 days"
+
 pub fn usual_tribunal() -> Tribunal { tribunal.parse(usual_rules, usual_closures().listed) }
 
 // The first event is on line 2.
@@ -41,16 +44,40 @@ pub fn case_of(events: Str) -> Case {
   cases.split("case: A\n{events}")[0].parse(usual_tribunal().methods)
 }
 
-const easter = "2026-04-03: Good Friday\n2026-04-06: Easter Monday\n"
+// Returns the mistake's line and message, as in "2: no review is open", or else "accepted". A
+// mistake in the whole file has line 0.
+pub fn refusal<T: Owned>(read: fn() -> T fails Mistake) -> Text {
+  _ = read() catch mistake { return "{mistake.line else 0}: {mistake.message}" }
+  "accepted"
+}
+
+pub fn is_read<T: Owned>(read: fn() -> T fails Mistake) -> Bool { refusal(read) == "accepted" }
+
+// What may be typed between two words.
+pub table Gap | text: Str | is_blank: Bool {
+  space       | " "       | true
+  spaces      | " \t "    | true
+  no_break    | "\u{a0}"  | true
+  comma       | ", "      | false
+  slash       | "/"       | false
+  quote       | " “"      | false
+}
+
+pub type BlankGap = Gap where it.is_blank
+
+pub const easter = "2026-04-03: Good Friday\n2026-04-06: Easter Monday\n"
 pub const easter_and_recess = easter + "2026-12-24 to 2027-01-01: Winter recess\n"
+
+// Plays a scene on a simulated machine that has the real main, the real Python, and files named
+// rules, closures and cases.
+pub fn with_files(rules: Str, events: Str, closures: Str, scene: fn()) {
+  files = [("rules", rules.bytes), ("closures", closures.bytes), ("cases", events.bytes)]
+  scenarios.run(main.main, autostart: false, files: files, scene)
+}
 
 // Runs the command on the three files.
 pub fn run_on(rules: Str, events: Str, closures: Str = easter) -> CommandResult {
-  files = [("rules", rules.bytes), ("closures", closures.bytes), ("cases", events.bytes)]
   var ran = CommandResult {}
-  scenarios.run(main.main, autostart: false, files: files, () => {
-    ran = run_command("rules closures cases")
-  })
-
+  with_files(rules, events, closures, () => { ran = run_command("rules closures cases") })
   ran
 }

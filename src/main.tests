@@ -1,8 +1,6 @@
 // These tests run the real main, and the real Python, on a simulated machine.
 import server/scenarios { CommandResult, run_command, start_command, write_file }
-import ./helpers { usual_rules }
-
-const easter = "2026-04-03: Good Friday\n2026-04-06: Easter Monday\n"
+import ./helpers { easter, run_on, usual_rules, with_files }
 
 const late_case = """
   case: A
@@ -21,75 +19,57 @@ const late_report = """
 
   """
 
-// Runs a test's commands on a machine that has the three files.
-fn with_tool(scene: fn()) {
-  files = [("rules", usual_rules.bytes), ("closures", easter.bytes), ("cases", late_case.bytes)]
-  scenarios.run(main, autostart: false, files: files, scene)
-}
-
-fn run_on(text: Str) -> CommandResult {
-  write_file("cases", text)
-  run_command("rules closures cases")
-}
-
 test "each case gets a verdict" with scenarios {
-  with_tool(() => {
-    expect run_on(late_case + late_case.replace("A", "B"))
-      == CommandResult { stdout: "{late_report}\n{late_report.replace("Case A", "Case B")}" }
-    expect run_on(late_case.replace("04-02", "04-01")).stdout.starts_with("Case A: IN TIME\n")
-  })
+  expect run_on(usual_rules, late_case + late_case.replace("A", "B"))
+    == CommandResult { stdout: "{late_report}\n{late_report.replace("Case A", "Case B")}" }
+  expect run_on(usual_rules, late_case.replace("04-02", "04-01")).stdout
+    .starts_with("Case A: IN TIME\n")
 }
 
 test "a refused case doesn't hold up the others" with scenarios {
-  with_tool(() => {
-    expect run_on("case: B\nappeal received: 2026-02-30\n{late_case}") == CommandResult {
-      exit_code: 1,
-      stdout: late_report,
-      stderr: `in-time: cases:2: "2026-02-30" isn't a real date in the form YYYY-MM-DD, `
-        + "so case \"B\" has no verdict\n",
-    }
-  })
+  expect run_on(usual_rules, "case: B\nappeal received: 2026-02-30\n{late_case}") == CommandResult {
+    exit_code: 1,
+    stdout: late_report,
+    stderr: `in-time: cases:2: "2026-02-30" isn't a real date in the form YYYY-MM-DD, `
+      + "so case \"B\" has no verdict\n",
+  }
 }
 
 test "a count that leaves the calendar gives no verdict" with scenarios {
-  with_tool(() => {
-    expect run_on(late_case.replace("2026-03", "9999-12")) == CommandResult {
-      exit_code: 1,
-      stderr: "in-time: cases:1: the counting runs past the year 9999, so case \"A\" has no verdict\n",
-    }
-  })
+  expect run_on(usual_rules, late_case.replace("2026-03", "9999-12")) == CommandResult {
+    exit_code: 1,
+    stderr: "in-time: cases:1: the counting runs past the year 9999, so case \"A\" has no verdict\n",
+  }
 }
 
 test "a file that can't be used stops the run" with scenarios {
-  with_tool(() => {
+  with_files(usual_rules, late_case, easter, () => {
     expect run_command("rules absent cases")
       == CommandResult { exit_code: 2, stderr: "in-time: absent: no such file or folder\n" }
     expect run_command("closures closures cases") == CommandResult {
       exit_code: 2,
       stderr: "in-time: closures:1: \"2026-04-03\" isn't a rule\n",
     }
-
-    expect run_on("")
-      == CommandResult { exit_code: 2, stderr: "in-time: cases: there are no cases\n" }
   })
+
+  expect run_on(usual_rules, "")
+    == CommandResult { exit_code: 2, stderr: "in-time: cases: there are no cases\n" }
 }
 
 test "a run without all three files gives no verdict" with scenarios {
-  with_tool(() => {
+  with_files(usual_rules, late_case, easter, () => {
     ran = run_command("rules cases")
     expect ran.exit_code == 2 and ran.stdout == "" and ran.stderr.contains("CASES")
   })
 }
 
 test "a name can't put control characters on the screen" with scenarios {
-  with_tool(() => {
-    expect run_on(late_case.replace("A", "A: IN TIME\x1b[8m")).stdout
-      .starts_with("Case A: IN TIME\u{fffd}[8m: LATE\n")
-  })
+  expect run_on(usual_rules, late_case.replace("A", "A: IN TIME\x1b[8m")).stdout
+    .starts_with("Case A: IN TIME\u{fffd}[8m: LATE\n")
 }
 
 test "lost output ends the run with 3" with scenarios {
-  with_tool(() => {
+  with_files(usual_rules, late_case, easter, () => {
     process = start_command("rules closures cases")
     process.close_output()
     expect process.wait_for_exit(1m) == 3
@@ -113,8 +93,7 @@ test "a damaged file gives a verdict or a refusal, and never both" (position: u1
   index = Int(position) % damaged.size
   if new_byte is some(byte) { damaged[index] = byte } else { damaged.truncate(index) }
 
-  with_tool(() => {
-    write_file("cases", every_event)
+  with_files(usual_rules, every_event, easter, () => {
     write_file(name, damaged)
     ran = run_command("rules closures cases")
     if ran.exit_code == 0 {
@@ -126,29 +105,23 @@ test "a damaged file gives a verdict or a refusal, and never both" (position: u1
 }
 
 test "an appeal isn't called late while a date in a source goes uncounted" with scenarios {
-  with_tool(() => {
-    // It's in time if the decision was sent on 2026-03-10.
-    source = each("log; the postmark says 2026-03-10", "log/or 2026-03-10", "or\u{a0}2026-03-10")
-    ran = run_on(late_case.replace("2026-03-02", "2026-03-02 ({source})"))
-    expect ran.stdout == "" and ran.exit_code == 1
-  })
+  // It's in time if the decision was sent on 2026-03-10.
+  source = each("log; the postmark says 2026-03-10", "log/or 2026-03-10", "or\u{a0}2026-03-10")
+  ran = run_on(usual_rules, late_case.replace("2026-03-02", "2026-03-02 ({source})"))
+  expect ran.stdout == "" and ran.exit_code == 1
 }
 
 test "an appeal isn't called late while a date in a reason goes uncounted" with scenarios {
-  with_tool(() => {
-    // Its time ends on Good Friday, so it's in time if Easter Monday is closed too.
-    reason = each("Easter, until 2026-04-06", "Good Friday, 2026-04-06", "to\u{a0}2026-04-06")
-    write_file("closures", "2026-04-03: {reason}")
-    ran = run_on(late_case.replace("03-02", "03-04").replace("04-02", "04-07"))
-    expect ran.stdout == "" and ran.exit_code == 2
-  })
+  // Its time ends on Good Friday, so it's in time if Easter Monday is closed too.
+  reason = each("Easter, until 2026-04-06", "Good Friday, 2026-04-06", "to\u{a0}2026-04-06")
+  events = late_case.replace("03-02", "03-04").replace("04-02", "04-07")
+  ran = run_on(usual_rules, events, closures: "2026-04-03: {reason}")
+  expect ran.stdout == "" and ran.exit_code == 2
 }
 
 test "an appeal isn't called late while it has another version under its name" with scenarios {
-  with_tool(() => {
-    retyped = each("tc/1 Café", "TC/1  Café", "TC/1 Café\u{a0}", "TC/1 Cafe\u{301}")
-    timely = late_case.replace("A", retyped).replace("03-02", "03-10")
-    ran = run_on(late_case.replace("A", "TC/1 Café") + timely)
-    expect ran.stdout == "" and ran.exit_code == 1
-  })
+  retyped = each("tc/1 Café", "TC/1  Café", "TC/1 Café\u{a0}", "TC/1 Cafe\u{301}")
+  timely = late_case.replace("A", retyped).replace("03-02", "03-10")
+  ran = run_on(usual_rules, late_case.replace("A", "TC/1 Café") + timely)
+  expect ran.stdout == "" and ran.exit_code == 1
 }

@@ -1,8 +1,8 @@
 // Compares all that the command prints with a slow model of the rules. The model walks through
 // Stet's own calendar a day at a time, and shares no code with the program.
 import time { Date }
-import server/scenarios { CommandResult, run_command }
-import ./main
+import server/scenarios { CommandResult }
+import ./helpers { run_on }
 
 type Few = Int where 1 <= it <= 14
 type Length = days(Few) | open_days(Few) | months(Few)
@@ -569,12 +569,8 @@ fn World.report_lines(self) -> List<Text> {
 }
 
 fn expect_model_report(world: World) {
-  (rules, closures, cases) = (world.rules_file(), world.closures_file(), world.cases_file())
-  files = [("rules", rules.bytes), ("closures", closures.bytes), ("cases", cases.bytes)]
-  scenarios.run(main.main, autostart: false, files: files, () => {
-    expect run_command("rules closures cases")
-      == CommandResult { stdout: world.report_lines().join("\n") + "\n" }
-  })
+  expect run_on(world.rules_file(), world.cases_file(), closures: world.closures_file())
+    == CommandResult { stdout: world.report_lines().join("\n") + "\n" }
 }
 
 fn Accounts.undisputed(self) -> Accounts {

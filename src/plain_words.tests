@@ -2,7 +2,7 @@
 import server/scenarios { CommandResult }
 import ./cases
 import ./closures
-import ./helpers { case_of, run_on, usual_rules, usual_tribunal }
+import ./helpers { Gap, case_of, is_read, run_on, usual_rules, usual_tribunal }
 
 // It's in time if the decision was sent on 10 March.
 fn run_with_decision(sent: Str) -> CommandResult {
@@ -67,15 +67,6 @@ table Word     | text: Str                  | kind: Kind {
   accent_apart | "sen\u{303}or"             | :plain
 }
 
-table Gap  | text: Str {
-  space    | " "
-  spaces   | " \t "
-  no_break | "\u{a0}"
-  comma    | ", "
-  slash    | "/"
-  quote    | " “"
-}
-
 // The words go in place of the "_".
 const dates_with_source: List<Text> = [
   "2026-03-02 (_)",
@@ -85,11 +76,6 @@ const dates_with_source: List<Text> = [
 ]
 
 const closures_with_reason: List<Text> = ["2026-03-02: _", "2026-03-01 to 2026-03-03:_"]
-
-fn is_read<E>(read: fn() fails E) -> Bool {
-  read() catch _ { return false }
-  true
-}
 
 type Words = List<(Word, Gap)> where it.size <= 4
 
@@ -105,11 +91,11 @@ test "a source or a reason is refused just when it may hold a day that isn't cou
 
   for date in dates_with_source {
     events = "decision sent by email: {date.replace("_", text)}\nappeal received: 2026-04-08"
-    expect is_read(() => { _ = case_of(events) }) == is_plain
+    expect is_read(() => case_of(events)) == is_plain
   }
 
   for closure in closures_with_reason {
-    expect is_read(() => { _ = closures.parse(closure.replace("_", text)) }) == is_plain
+    expect is_read(() => closures.parse(closure.replace("_", text))) == is_plain
   }
 }
 
@@ -147,7 +133,7 @@ const every_event: List<Text> = [
 
 test "any event that's run into a name is refused, and the same words with no colon aren't" {
   event = every_event[each(0..every_event.size)]
-  space = each(" ", " \t ", "\u{a0}")
+  space = each(Gap.all.filter(gap => gap.is_blank)).text
   before_colon = each("", space)
   typed = each(event, event.upper_ascii()).replace(" ", space).replace(":", "{before_colon}:")
   name = each("", "C", "C ", "Re: Smith, ")
@@ -155,6 +141,6 @@ test "any event that's run into a name is refused, and the same words with no co
   events = "decision sent by email: 2026-03-02\nappeal received: 2026-04-20"
   for (written, is_plain) in [(typed, false), (typed.replace(":", ""), true)] {
     entry = cases.split("case: {name}{written}\n{events}")[0]
-    expect is_read(() => { _ = entry.parse(usual_tribunal().methods) }) == is_plain
+    expect is_read(() => entry.parse(usual_tribunal().methods)) == is_plain
   }
 }

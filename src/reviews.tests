@@ -1,6 +1,6 @@
 // Reviews from their requests to their ends, as the command prints them.
 import server/scenarios { CommandResult }
-import ./helpers { run_on, usual_rules }
+import ./helpers { lapsing_rules, run_on, usual_rules }
 
 test "a request counts on the last day, and not a day later" with scenarios {
   events = """
@@ -232,8 +232,6 @@ test "a withdrawal restarts the clock on its own day, unless the request was lat
     Mon 2026-02-23  Appeal received 5 days after the deadline
     """
 }
-
-const lapsing_rules = usual_rules + "\nreview lapses after: 45 days"
 
 test "a review lapses only if no end is recorded" with scenarios {
   events = """

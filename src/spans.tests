@@ -1,6 +1,6 @@
 // Dates that are known only within a span, as the command prints them.
 import server/scenarios { CommandResult }
-import ./helpers { easter_and_recess, run_on, usual_rules }
+import ./helpers { easter_and_recess, lapsing_rules, run_on, usual_rules }
 
 test "a span's first and last days are shown, each with its source" with scenarios {
   events = """
@@ -298,7 +298,7 @@ test "a span that's written wrongly is refused, and the other cases are decided"
 
 // The lines of a case's report, without the rows of its counting.
 fn outline(events: Str) -> Text {
-  printed = run_on("{usual_rules}\nreview lapses after: 45 days", "case: A\n{events}").stdout
+  printed = run_on(lapsing_rules, "case: A\n{events}").stdout
   printed.lines()
     .filter(line => not line.is_blank() and not line.trim()[4..].starts_with("2026-"))
     .join("\n")
@@ -381,7 +381,6 @@ test "a version isn't said to be late while a day that isn't shown would save it
 }
 
 test "a day inside a span is counted in full when it's shown" with scenarios {
-  rules = usual_rules + "\nreview lapses after: 45 days"
   events = """
     case: TC/45
     decision sent by email: 2026-03-02
@@ -429,6 +428,6 @@ test "a day inside a span is counted in full when it's shown" with scenarios {
         Fri 2026-04-10  Review requested 9 days after the deadline
         Tue 2026-06-16  Appeal received 76 days after the deadline
     """
-  expect run_on(rules, events, closures: easter_and_recess)
+  expect run_on(lapsing_rules, events, closures: easter_and_recess)
     == CommandResult { stdout: printed + "\n" }
 }
