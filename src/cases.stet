@@ -1,5 +1,4 @@
 // What the clerk has recorded about each appeal, and the file that holds it.
-import unicode
 import ./counting { Change, Notice, Timeline }
 import ./days { Day }
 import ./lines { Line, Mistake }
@@ -93,7 +92,7 @@ pub fn split(text: Str) -> List<Entry> {
 
   claim if succeeds {
     every entry in result {
-      entry.is_name_shared == (count_named(result, name_key(entry.heading)) > 1)
+      entry.is_name_shared == (count_named(result, names.case_key(entry.heading.value)) > 1)
     }
   }
 
@@ -134,7 +133,7 @@ fn group(take written: List<Line>) -> List<Entry> {
 fn mark_shared_names(edit entries: List<Entry>) {
   claim entries == (old entries).map(entry => Entry {
     ..entry,
-    is_name_shared: count_named(old entries, name_key(entry.heading)) > 1,
+    is_name_shared: count_named(old entries, names.case_key(entry.heading.value)) > 1,
   })
 
   var name_counts = Map<Text, Int>()
@@ -143,22 +142,12 @@ fn mark_shared_names(edit entries: List<Entry>) {
       (name_counts.get(name) else 0) == count_named(entries[..at], name)
     }
 
-    name_counts.increment(name_key(entry.heading))
+    name_counts.increment(names.case_key(entry.heading.value))
   }
 
   for edit entry in entries {
-    entry.is_name_shared = name_counts.get(name_key(entry.heading)) != 1
+    entry.is_name_shared = name_counts.get(names.case_key(entry.heading.value)) != 1
   }
-}
-
-// Names that differ only in capitals, spacing or invisible characters have the same key.
-fn name_key(heading: Line) -> Text {
-  var visible = ""
-  for char in heading.value.chars {
-    if not unicode.is_default_ignorable(char) { visible.push_char(char) }
-  }
-
-  names.without_capitals(unicode.words(visible).join(" "))
 }
 
 spec fn lines_of(entries: [Entry]) -> [Line] {
@@ -170,7 +159,7 @@ spec fn Entry.is_one_case(self) -> Bool {
 }
 
 spec fn count_named(entries: [Entry], name: Str) -> Int {
-  entries.count(entry => name_key(entry.heading) == name)
+  entries.count(entry => names.case_key(entry.heading.value) == name)
 }
 
 pub fn Entry.parse(self, methods: [Method]) -> Case {
@@ -265,7 +254,7 @@ const whole_keys: List<Text> = [
 fn has_event_in_name(heading: Line) -> Bool {
   if not heading.value.has(':') { return false }
 
-  name = name_key(heading)
+  name = names.case_key(heading.value)
   name.cut_last(':').0.split(':').any(before_colon => {
     words = before_colon.trim()
     whole_keys.any(key => words.ends_with(key))

@@ -89,47 +89,6 @@ test "only an open review can be withdrawn" {
   expect refusal_with([request, acceptance, withdrawal, request, acceptance]) == "accepted"
 }
 
-test "cases with the same name are both refused" {
-  entry = split("{plain_case}\n{plain_case}")[each(0, 1)]
-  expect entry.parse(usual_tribunal().methods) fails Mistake {
-    message: "another case has the same name",
-    ..,
-  }
-}
-
-// Each word's spellings are the same name to a reader. No two words are.
-table Word | plain: Str | capitals: Str | pasted: Str {
-  docket   | "tc/1"     | "TC/1"        | "tc/\u{200b}1"
-  longer   | "tc/12"    | "TC/12"       | "\u{feff}tc/12"
-  number   | "2"        | "2"           | "2\u{200e}"
-  accented | "café"     | "CAFÉ"        | "cafe\u{301}"
-  bare     | "cafe"     | "Cafe"        | "ca\u{ad}fe"
-}
-
-type Spelling = plain | capitals | pasted
-type Name = List<Word> where 1 <= it.size <= 2
-
-fn typed(name: Name, spelling: Spelling, gap: BlankGap) -> Text {
-  name
-    .map(
-      word => gap.text + match spelling {
-        :plain => word.plain
-        :capitals => word.capitals
-        :pasted => word.pasted
-      }
-    )
-    .join("")
-}
-
-test "a name is shared just when it has another's words, however they're typed" (
-  headings: List<(Name, Spelling, BlankGap)>,
-) {
-  if headings.is_empty() { return }
-  text = headings.map(((name, spelling, gap)) => "case:{typed(name, spelling, gap)}").join("\n")
-  expect split(text).map(entry => entry.is_name_shared)
-    == headings.map(heading => headings.count(other => other.0 == heading.0) > 1)
-}
-
 test "a case with more versions than memory holds is refused" {
   disputes = "extension until: 2026-05-01 or 2026-05-04\n".repeat(each(24, 64, 1000))
   expect refusal(() => edited_case("appeal", "{disputes}appeal"))

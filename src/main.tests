@@ -118,10 +118,3 @@ test "an appeal isn't called late while a date in a reason goes uncounted" with 
   ran = run_on(usual_rules, events, closures: "2026-04-03: {reason}")
   expect ran.stdout == "" and ran.exit_code == 2
 }
-
-test "an appeal isn't called late while it has another version under its name" with scenarios {
-  retyped = each("tc/1 Café", "TC/1  Café", "TC/1 Café\u{a0}", "TC/1 Cafe\u{301}")
-  timely = late_case.replace("A", retyped).replace("03-02", "03-10")
-  ran = run_on(usual_rules, late_case.replace("A", "TC/1 Café") + timely)
-  expect ran.stdout == "" and ran.exit_code == 1
-}

@@ -1,5 +1,16 @@
-// How the names that people type, of methods and of cases, are compared.
+// Which of the names that people type are the same. Two cases' names are if they have the same
+// `case_key`, and two methods' names are if they're the same `without_capitals`.
 import unicode
+
+// Gives the same text for names that differ only in capitals, spacing or invisible characters.
+pub fn case_key(name: Str) -> Text {
+  var visible = ""
+  for char in name.chars {
+    if not unicode.is_default_ignorable(char) { visible.push_char(char) }
+  }
+
+  without_capitals(unicode.words(visible).join(" "))
+}
 
 const dot_above = '\u{307}'
 

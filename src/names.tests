@@ -1,8 +1,8 @@
-// Capitals don't matter in a method's name or a case's, in any alphabet.
-import unicode
+// Which names of methods and of cases are the same, in each place where names are compared.
 import server/scenarios { CommandResult }
 import ./cases { Case }
-import ./helpers { is_read, run_on, usual_rules }
+import ./helpers { BlankGap, is_read, run_on, usual_rules, usual_tribunal }
+import ./lines { Mistake }
 import ./tribunal
 
 fn rules_with(methods: [Str]) -> Text {
@@ -84,13 +84,13 @@ table Letter | small: Str | capital: Str | other_small: Str  | other_capital: St
 }
 
 type Spelling = Int where 0 <= it < 4
-type Name = List<(Letter, Spelling, Spelling)> where 1 <= it.size <= 3
+type Letters = List<(Letter, Spelling, Spelling)> where 1 <= it.size <= 3
 
 fn Letter.spelled(self, spelling: Spelling) -> Str {
   [@small, @capital, @other_small, @other_capital][spelling]
 }
 
-test "two names are the same just when they have the same letters" (name: Name, last: Letter?) {
+test "two names are the same just when they have the same letters" (name: Letters, last: Letter?) {
   var retyped = name
   if last is some(letter) { retyped[name.size - 1].0 = letter }
   expect_sameness(
@@ -108,4 +108,53 @@ test "every letter that has a capital is the same name with it and without" {
       if retyped[1..] != name[1..] { expect_sameness(name, retyped, is_same: true) }
     }
   }
+}
+
+test "cases with the same name are both refused" {
+  entry = cases.split(timely_case("TC/1") + timely_case("TC/1"))[each(0, 1)]
+  expect entry.parse(usual_tribunal().methods) fails Mistake {
+    message: "another case has the same name",
+    ..,
+  }
+}
+
+test "an appeal isn't called late while it has another version under its name" with scenarios {
+  retyped = each("tc/1 Café", "TC/1  Café", "TC/1 Café\u{a0}", "TC/1 Cafe\u{301}")
+  late = timely_case("TC/1 Café").replace("04-01", "04-02")
+  timely = timely_case(retyped).replace("04-01", "04-02").replace("03-02", "03-10")
+  ran = run_on(usual_rules, late + timely)
+  expect ran.stdout == "" and ran.exit_code == 1
+}
+
+// Each word's spellings are the same name to a reader. No two words are.
+table Word | plain: Str | capitals: Str | pasted: Str {
+  docket   | "tc/1"     | "TC/1"        | "tc/\u{200b}1"
+  longer   | "tc/12"    | "TC/12"       | "\u{feff}tc/12"
+  number   | "2"        | "2"           | "2\u{200e}"
+  accented | "café"     | "CAFÉ"        | "cafe\u{301}"
+  bare     | "cafe"     | "Cafe"        | "ca\u{ad}fe"
+}
+
+type Typing = plain | capitals | pasted
+type Words = List<Word> where 1 <= it.size <= 2
+
+fn typed(name: Words, typing: Typing, gap: BlankGap) -> Text {
+  name
+    .map(
+      word => gap.text + match typing {
+        :plain => word.plain
+        :capitals => word.capitals
+        :pasted => word.pasted
+      }
+    )
+    .join("")
+}
+
+test "a name is shared just when it has another's words, however they're typed" (
+  headings: List<(Words, Typing, BlankGap)>,
+) {
+  if headings.is_empty() { return }
+  text = headings.map(((name, typing, gap)) => "case:{typed(name, typing, gap)}").join("\n")
+  expect cases.split(text).map(entry => entry.is_name_shared)
+    == headings.map(heading => headings.count(other => other.0 == heading.0) > 1)
 }
