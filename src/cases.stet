@@ -1,14 +1,12 @@
-// What the clerk has recorded about each appeal, and the file that holds it.
+// What the clerk has recorded about one appeal, and how it's read from the case's lines.
 import ./counting { Change, Notice, Timeline }
 import ./days { Day }
+import ./entries { Entry }
 import ./lines { Line, Mistake }
 import ./names
 import ./periods
 import ./tribunal { Method }
 import ./versions { RecordedDate }
-
-// One case's lines. They're read separately, so that a mistake doesn't hold up the other cases.
-pub data Entry { heading: Line, body: List<Line> = [], is_name_shared: Bool = false }
 
 // A position in a case's list of dates.
 pub type DateId = Size
@@ -80,114 +78,32 @@ spec fn is_same_notice(recorded: Notice<DateId>, notice: Notice<Day>, chosen: [D
   chosen.get(recorded.sent) == notice.sent and recorded.method == notice.method
 }
 
-// Splits a file at each "case:" line.
-pub fn split(text: Str) -> List<Entry> {
-  spec written = lines.split(text)
-  claim succeeds == (written.first()?.key == "case")
-
-  // Each line goes to the case that it's written under.
-  claim if succeeds {
-    lines_of(result) == written and every entry in result { entry.is_one_case() }
-  }
-
-  claim if succeeds {
-    every entry in result {
-      entry.is_name_shared == (count_named(result, names.case_key(entry.heading.value)) > 1)
-    }
-  }
-
-  var entries = group(lines.split(text))
-  if entries.is_empty() { fail Mistake { line: none, message: "there are no cases" } }
-  mark_shared_names(edit entries)
-  entries
-}
-
-fn group(take written: List<Line>) -> List<Entry> {
-  spec all = old written
-  claim succeeds == (all.size == 0 or all[0].key == "case")
-  claim if succeeds {
-    lines_of(result) == all and every entry in result { entry.is_one_case() }
-  }
-
-  var entries = List<Entry>()
-  for at, line in take written {
-    invariant lines_of(entries) == all[..at] and every entry in entries { entry.is_one_case() }
-    invariant if at == 0 {
-      entries.is_empty()
-    } else {
-      all[0].key == "case" and not entries.is_empty()
-    }
-
-    if line.key == "case" {
-      entries.push(Entry { heading: line })
-    } else {
-      var entry = entries.pop() else fail line.mistake(`a case begins with "case: NAME"`)
-      entry.body.push(line)
-      entries.push(entry)
-    }
-  }
-
-  entries
-}
-
-fn mark_shared_names(edit entries: List<Entry>) {
-  claim entries == (old entries).map(entry => Entry {
-    ..entry,
-    is_name_shared: count_named(old entries, names.case_key(entry.heading.value)) > 1,
-  })
-
-  var name_counts = Map<Text, Int>()
-  for at, entry in entries {
-    invariant every name: Text {
-      (name_counts.get(name) else 0) == count_named(entries[..at], name)
-    }
-
-    name_counts.increment(names.case_key(entry.heading.value))
-  }
-
-  for edit entry in entries {
-    entry.is_name_shared = name_counts.get(names.case_key(entry.heading.value)) != 1
-  }
-}
-
-spec fn lines_of(entries: [Entry]) -> [Line] {
-  entries.flat_map(entry => [entry.heading] + entry.body)
-}
-
-spec fn Entry.is_one_case(self) -> Bool {
-  @heading.key == "case" and every line in @body { line.key != "case" }
-}
-
-spec fn count_named(entries: [Entry], name: Str) -> Int {
-  entries.count(entry => names.case_key(entry.heading.value) == name)
-}
-
-pub fn Entry.parse(self, methods: [Method]) -> Case {
-  claim if succeeds { result.records(self, methods) }
-  claim if @is_name_shared { fails }
-  claim if succeeds { has_reviews_in_order(@body) }
+pub fn parse(entry: Entry, methods: [Method]) -> Case {
+  claim if succeeds { result.records(entry, methods) }
+  claim if entry.is_name_shared { fails }
+  claim if succeeds { has_reviews_in_order(entry.body) }
 
   // If a case records a request, none of its outcomes can give time without one of its own.
-  claim if succeeds and has_request(@body) { has_request_for_each_end(@body) }
+  claim if succeeds and has_request(entry.body) { has_request_for_each_end(entry.body) }
 
-  if @heading.value.is_empty() { fail @heading.mistake("the case has no name") }
+  if entry.heading.value.is_empty() { fail entry.heading.mistake("the case has no name") }
 
   // They might be two versions of one appeal, and then neither could be called late by itself.
-  if @is_name_shared { fail @heading.mistake("another case has the same name") }
-  if has_event_in_name(@heading) {
-    fail @heading.mistake("the name has an event in it (each event goes on its own line)")
+  if entry.is_name_shared { fail entry.heading.mistake("another case has the same name") }
+  if has_event_in_name(entry.heading) {
+    fail entry.heading.mistake("the name has an event in it (each event goes on its own line)")
   }
 
   var dates = List<RecordedDate>(), changes = List<Change<DateId>>()
   var decision: Notice<DateId>? = none, received: DateId? = none
-  for at, line in @body {
-    invariant @body[..at].count(above => is_decision(above)) == Int(decision is not none)
-    invariant @body[..at].count(above => above.key == "appeal received")
+  for at, line in entry.body {
+    invariant entry.body[..at].count(above => is_decision(above)) == Int(decision is not none)
+    invariant entry.body[..at].count(above => above.key == "appeal received")
       == Int(received is not none)
-    invariant @body[..at].count(above => has_date(above)) == dates.size
-    invariant @body[..at].count(above => is_change(above)) == changes.size
+    invariant entry.body[..at].count(above => has_date(above)) == dates.size
+    invariant entry.body[..at].count(above => is_change(above)) == changes.size
     invariant every done in 0..at {
-      is_recorded(@body, done, methods, dates, decision, changes, received)
+      is_recorded(entry.body, done, methods, dates, decision, changes, received)
     }
 
     if line.key.strip_prefix("decision sent by ") is some(method) {
@@ -221,20 +137,20 @@ pub fn Entry.parse(self, methods: [Method]) -> Case {
     }
   }
 
-  refuse_reviews_out_of_order(@body)
+  refuse_reviews_out_of_order(entry.body)
   if versions.has_too_many_combinations(dates) {
-    fail @heading.mistake(
+    fail entry.heading.mistake(
       "its dates can be combined in more than {versions.max_combinations.with_commas()} ways"
     )
   }
 
   Case {
-    name: @heading.value,
+    name: entry.heading.value,
     dates,
     events: Timeline {
-      decision: decision else fail @missing("decision sent by METHOD"),
+      decision: decision else fail missing(entry, "decision sent by METHOD"),
       changes,
-      received: received else fail @missing("appeal received"),
+      received: received else fail missing(entry, "appeal received"),
     },
   }
 }
@@ -402,7 +318,7 @@ fn record(edit dates: List<RecordedDate>, line: Line) -> DateId {
   dates.size - 1
 }
 
-fn Entry.missing(self, key: Str) -> Mistake { @heading.mistake("there's no \"{key}\" line") }
+fn missing(entry: Entry, key: Str) -> Mistake { entry.heading.mistake("there's no \"{key}\" line") }
 
 fn find_method(line: Line, name: Str, methods: [Method]) -> Method {
   methods.first_where(method => method.is_named(name))

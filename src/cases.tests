@@ -8,7 +8,7 @@ const plain_case = """
   """
 
 fn read_cases(text: Str) -> List<Case> {
-  split(text).map(entry => entry.parse(usual_tribunal().methods))
+  entries.split(text).map(entry => parse(entry, usual_tribunal().methods))
 }
 
 // Reads the plain case once some of its words are changed.
@@ -23,11 +23,6 @@ test "a file holds several cases" {
   expect found.map(case => case.events.decision.method.name) == ["post", "email"]
   expect found[0].dates[found[0].events.decision.sent].versions[0].day == on("2026-03-02")
   expect found[0].dates[found[0].events.received].versions[0].day == on("2026-04-07")
-}
-
-test "a file has to begin with a case" {
-  expect refusal(() => edited_case("case:", "#")) == `2: a case begins with "case: NAME"`
-  expect refusal(() => read_cases("# Nothing yet")) == "0: there are no cases"
 }
 
 test "a case needs a name, a decision and an appeal" {

@@ -4,6 +4,7 @@ import server/scenarios { CommandResult, run_command }
 import ./cases { Case }
 import ./closures { Closure, Closures }
 import ./days { Day }
+import ./entries
 import ./lines { Mistake }
 import ./main
 import ./tribunal { Tribunal }
@@ -41,7 +42,7 @@ pub fn usual_tribunal() -> Tribunal { tribunal.parse(usual_rules, usual_closures
 
 // The first event is on line 2.
 pub fn case_of(events: Str) -> Case {
-  cases.split("case: A\n{events}")[0].parse(usual_tribunal().methods)
+  cases.parse(entries.split("case: A\n{events}")[0], usual_tribunal().methods)
 }
 
 // Returns the mistake's line and message, as in "2: no review is open", or else "accepted". A

@@ -5,9 +5,10 @@
 import cli
 import io
 import system
-import ./cases { Entry }
+import ./cases
 import ./closures
 import ./days { PastCalendar }
+import ./entries { Entry }
 import ./lines { Mistake }
 import ./report
 import ./tribunal { Tribunal }
@@ -45,9 +46,9 @@ fn decide(rules: Tribunal, entry: Entry) -> Text {
   claim if succeeds { report.write returned result }
 
   // A case is refused only if it can't be read or can't be counted.
-  claim fails == (Entry.parse failed _ or verdicts.decide failed _)
+  claim fails == (cases.parse failed _ or verdicts.decide failed _)
 
-  case = entry.parse(rules.methods)
+  case = cases.parse(entry, rules.methods)
   finding = verdicts.decide(rules, case) catch PastCalendar(_) {
     fail entry.heading.mistake("the counting runs past the year 9999")
   }
@@ -60,7 +61,7 @@ fn run(options: Options) -> u8 {
   claim before decide(applied, entry) {
     tribunal.parse returned applied
       and (any closures.parse(_) returned listed { applied.closures.listed == listed })
-      and any cases.split(_) returned entries { entries.has(entry) }
+      and any entries.split(_) returned all { all.has(entry) }
   }
 
   // What's printed is always the whole of the latest report.
@@ -70,10 +71,10 @@ fn run(options: Options) -> u8 {
 
   listed = load(options.closures, text => closures.parse(text))
   rules = load(options.rules, text => tribunal.parse(text, listed))
-  entries = load(options.cases, text => cases.split(text))
+  docket = load(options.cases, text => entries.split(text))
 
   var exit_code: u8 = 0, separator = ""
-  for entry in entries {
+  for entry in docket {
     invariant separator is "" | "\n"
 
     verdict = decide(rules, entry) catch mistake {

@@ -1,6 +1,7 @@
 // Which names of methods and of cases are the same, in each place where names are compared.
 import server/scenarios { CommandResult }
 import ./cases { Case }
+import ./entries
 import ./helpers { BlankGap, is_read, run_on, usual_rules, usual_tribunal }
 import ./lines { Mistake }
 import ./tribunal
@@ -56,8 +57,8 @@ test "other accents make a name different" with scenarios {
 
 // Tries the two names in each place where names are compared.
 fn expect_sameness(first: Str, second: Str, is_same: Bool) {
-  entries = cases.split(timely_case(first) + timely_case(second))
-  expect entries.map(entry => entry.is_name_shared) == [is_same, is_same]
+  both = entries.split(timely_case(first) + timely_case(second))
+  expect both.map(entry => entry.is_name_shared) == [is_same, is_same]
 
   expect is_read(() => read_with([first, second], timely_case("A"))) == not is_same
   expect is_read(() => read_with([first], timely_case("A", second))) == is_same
@@ -66,7 +67,7 @@ fn expect_sameness(first: Str, second: Str, is_same: Bool) {
 }
 
 fn read_with(methods: [Str], events: Str) -> Case {
-  cases.split(events)[0].parse(tribunal.parse(rules_with(methods), []).methods)
+  cases.parse(entries.split(events)[0], tribunal.parse(rules_with(methods), []).methods)
 }
 
 // Each row is one letter, however it's spelled. No two rows are, and no two make a third.
@@ -111,8 +112,8 @@ test "every letter that has a capital is the same name with it and without" {
 }
 
 test "cases with the same name are both refused" {
-  entry = cases.split(timely_case("TC/1") + timely_case("TC/1"))[each(0, 1)]
-  expect entry.parse(usual_tribunal().methods) fails Mistake {
+  entry = entries.split(timely_case("TC/1") + timely_case("TC/1"))[each(0, 1)]
+  expect cases.parse(entry, usual_tribunal().methods) fails Mistake {
     message: "another case has the same name",
     ..,
   }
@@ -155,6 +156,6 @@ test "a name is shared just when it has another's words, however they're typed" 
 ) {
   if headings.is_empty() { return }
   text = headings.map(((name, typing, gap)) => "case:{typed(name, typing, gap)}").join("\n")
-  expect cases.split(text).map(entry => entry.is_name_shared)
+  expect entries.split(text).map(entry => entry.is_name_shared)
     == headings.map(heading => headings.count(other => other.0 == heading.0) > 1)
 }

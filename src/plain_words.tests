@@ -2,6 +2,7 @@
 import server/scenarios { CommandResult }
 import ./cases
 import ./closures
+import ./entries
 import ./helpers { Gap, case_of, is_read, run_on, usual_rules, usual_tribunal }
 
 // It's in time if the decision was sent on 10 March.
@@ -140,7 +141,7 @@ test "any event that's run into a name is refused, and the same words with no co
 
   events = "decision sent by email: 2026-03-02\nappeal received: 2026-04-20"
   for (written, is_plain) in [(typed, false), (typed.replace(":", ""), true)] {
-    entry = cases.split("case: {name}{written}\n{events}")[0]
-    expect is_read(() => entry.parse(usual_tribunal().methods)) == is_plain
+    entry = entries.split("case: {name}{written}\n{events}")[0]
+    expect is_read(() => cases.parse(entry, usual_tribunal().methods)) == is_plain
   }
 }
