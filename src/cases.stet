@@ -2,9 +2,11 @@
 import ./counting { Change, Notice, Timeline }
 import ./days { Day }
 import ./entries { Entry }
+import ./events { Event }
 import ./lines { Line, Mistake }
 import ./names
 import ./periods
+import ./review_order
 import ./tribunal { Method }
 import ./versions { RecordedDate }
 
@@ -81,10 +83,12 @@ spec fn is_same_notice(recorded: Notice<DateId>, notice: Notice<Day>, chosen: [D
 pub fn parse(entry: Entry, methods: [Method]) -> Case {
   claim if succeeds { result.records(entry, methods) }
   claim if entry.is_name_shared { fails }
-  claim if succeeds { has_reviews_in_order(entry.body) }
+  claim if succeeds { review_order.is_kept(entry.body) }
 
   // If a case records a request, none of its outcomes can give time without one of its own.
-  claim if succeeds and has_request(entry.body) { has_request_for_each_end(entry.body) }
+  claim if succeeds and review_order.has_request(entry.body) {
+    review_order.has_request_for_each_end(entry.body)
+  }
 
   if entry.heading.value.is_empty() { fail entry.heading.mistake("the case has no name") }
 
@@ -106,38 +110,26 @@ pub fn parse(entry: Entry, methods: [Method]) -> Case {
       is_recorded(entry.body, done, methods, dates, decision, changes, received)
     }
 
-    if line.key.strip_prefix("decision sent by ") is some(method) {
-      if decision is not none { fail line.mistake("the case already has a decision") }
-      decision = Notice {
-        sent: record(edit dates, line),
-        method: find_method(line, method, methods),
+    event = events.find(line) else fail line.mistake("\"{line.key}\" isn't an event")
+    match event {
+      :decision => {
+        if decision is not none { fail line.mistake("the case already has a decision") }
+        decision = record_notice(edit dates, line, event, methods)
       }
-    } else if line.key.strip_prefix("review outcome sent by ") is some(method) {
-      outcome = Notice {
-        sent: record(edit dates, line),
-        method: find_method(line, method, methods),
+      :request => changes.push(:request(record(edit dates, line)))
+      :acceptance => changes.push(:acceptance(record(edit dates, line)))
+      :outcome => changes.push(:outcome(record_notice(edit dates, line, event, methods)))
+      :withdrawal => changes.push(:withdrawal(record(edit dates, line)))
+      :extension_until => changes.push(:extension_until(record(edit dates, line)))
+      :extension_by => changes.push(:extension_by(periods.parse(line, line.value)))
+      :appeal => {
+        if received is not none { fail line.repeated() }
+        received = record(edit dates, line)
       }
-
-      changes.push(:outcome(outcome))
-    } else if line.key == "review requested" {
-      changes.push(:request(record(edit dates, line)))
-    } else if line.key == "late request accepted" {
-      changes.push(:acceptance(record(edit dates, line)))
-    } else if line.key == "review withdrawn" {
-      changes.push(:withdrawal(record(edit dates, line)))
-    } else if line.key == "extension until" {
-      changes.push(:extension_until(record(edit dates, line)))
-    } else if line.key == "extension by" {
-      changes.push(:extension_by(periods.parse(line, line.value)))
-    } else if line.key == "appeal received" {
-      if received is not none { fail line.repeated() }
-      received = record(edit dates, line)
-    } else {
-      fail line.mistake("\"{line.key}\" isn't an event")
     }
   }
 
-  refuse_reviews_out_of_order(entry.body)
+  review_order.check(entry.body)
   if versions.has_too_many_combinations(dates) {
     fail entry.heading.mistake(
       "its dates can be combined in more than {versions.max_combinations.with_commas()} ways"
@@ -148,23 +140,34 @@ pub fn parse(entry: Entry, methods: [Method]) -> Case {
     name: entry.heading.value,
     dates,
     events: Timeline {
-      decision: decision else fail missing(entry, "decision sent by METHOD"),
+      decision: decision else fail missing(entry, :decision),
       changes,
-      received: received else fail missing(entry, "appeal received"),
+      received: received else fail missing(entry, :appeal),
     },
   }
 }
 
-const keys_before_method: List<Text> = ["decision sent by ", "review outcome sent by "]
+fn record(edit dates: List<RecordedDate>, line: Line) -> DateId {
+  dates.push(versions.parse(line))
+  dates.size - 1
+}
 
-const whole_keys: List<Text> = [
-  "review requested",
-  "late request accepted",
-  "review withdrawn",
-  "extension until",
-  "extension by",
-  "appeal received",
-]
+fn record_notice(
+  edit dates: List<RecordedDate>,
+  line: Line,
+  event: Event,
+  methods: [Method],
+) -> Notice<DateId> {
+  sent = record(edit dates, line)
+  name = event.method_on(line)
+  method = methods.first_where(known => known.is_named(name))
+    else fail line.mistake("the rules have no \"delivery by {name}\"")
+  Notice { sent, method }
+}
+
+fn missing(entry: Entry, event: Event) -> Mistake {
+  entry.heading.mistake("there's no \"{event.pattern()}\" line")
+}
 
 // An event whose line has run into the heading wouldn't be counted.
 fn has_event_in_name(heading: Line) -> Bool {
@@ -173,83 +176,10 @@ fn has_event_in_name(heading: Line) -> Bool {
   name = names.case_key(heading.value)
   name.cut_last(':').0.split(':').any(before_colon => {
     words = before_colon.trim()
-    whole_keys.any(key => words.ends_with(key))
-      or keys_before_method.any(key => words.contains(key))
+    Event.all.any(event => {
+      if event.has_method { words.contains(event.key) } else { words.ends_with(event.key) }
+    })
   })
-}
-
-fn refuse_reviews_out_of_order(body: [Line]) {
-  claim succeeds == has_reviews_in_order(body)
-  claim if succeeds and has_request(body) { has_request_for_each_end(body) }
-
-  has_any_request = body.any(line => line.key == "review requested")
-  var is_open = false, is_accepted = false
-  for at, line in body {
-    invariant is_open == leaves_review_open(body[..at])
-    invariant is_accepted == (latest_review_key(body[..at]) == "late request accepted")
-
-    // Only the open review's request is still without an end.
-    invariant if has_any_request {
-      has_request_for_each_end(body[..at])
-        and count_ends(body[..at]) + Int(is_open) == count_requests(body[..at])
-    }
-
-    if line.key == "review requested" {
-      if is_open { fail line.mistake("a review is already open") }
-      is_open = true
-    } else if line.key == "late request accepted" {
-      if not is_open { fail line.mistake("no review is open") }
-      if is_accepted { fail line.mistake("the request has already been accepted") }
-      is_accepted = true
-    } else if line.key == "review withdrawn" or line.key.starts_with("review outcome sent by ") {
-      if line.key == "review withdrawn" and not is_open { fail line.mistake("no review is open") }
-      if has_any_request and not is_open {
-        fail line.mistake("no review is open (each outcome needs its own request above it)")
-      }
-
-      is_open = false
-      is_accepted = false
-    }
-  }
-}
-
-spec fn has_reviews_in_order(body: [Line]) -> Bool {
-  every at, line in body {
-    match line.key {
-      "review requested" => not leaves_review_open(body[..at])
-      "late request accepted" => latest_review_key(body[..at]) == "review requested"
-      "review withdrawn" => leaves_review_open(body[..at])
-      else => if is_outcome(line) and has_request(body) { leaves_review_open(body[..at]) }
-    }
-  }
-}
-
-// Says that, reading from the top, the reviews that have ended never outnumber the requests.
-spec fn has_request_for_each_end(body: [Line]) -> Bool {
-  every size in 0..=body.size { count_ends(body[..size]) <= count_requests(body[..size]) }
-}
-
-spec fn count_ends(body: [Line]) -> Int {
-  body.count(line => is_outcome(line) or line.key == "review withdrawn")
-}
-
-spec fn count_requests(body: [Line]) -> Int { body.count(line => line.key == "review requested") }
-
-spec fn has_request(body: [Line]) -> Bool {
-  any line in body { line.key == "review requested" }
-}
-
-spec fn is_outcome(line: Line) -> Bool { line.key.starts_with("review outcome sent by ") }
-
-spec fn leaves_review_open(above: [Line]) -> Bool {
-  latest_review_key(above) is "review requested" | "late request accepted"
-}
-
-spec fn latest_review_key(above: [Line]) -> Str {
-  last = above.last() else return ""
-  is_review = last.key is "review requested" | "late request accepted" | "review withdrawn"
-    or is_outcome(last)
-  if is_review { last.key } else { latest_review_key(above[..above.size - 1]) }
 }
 
 // Says that each of the entry's lines is an event of the case, in order, and that it has no others.
@@ -312,15 +242,3 @@ spec fn is_notice(
 spec fn is_decision(line: Line) -> Bool { line.key.starts_with("decision sent by ") }
 spec fn is_change(line: Line) -> Bool { not is_decision(line) and line.key != "appeal received" }
 spec fn has_date(line: Line) -> Bool { line.key != "extension by" }
-
-fn record(edit dates: List<RecordedDate>, line: Line) -> DateId {
-  dates.push(versions.parse(line))
-  dates.size - 1
-}
-
-fn missing(entry: Entry, key: Str) -> Mistake { entry.heading.mistake("there's no \"{key}\" line") }
-
-fn find_method(line: Line, name: Str, methods: [Method]) -> Method {
-  methods.first_where(method => method.is_named(name))
-    else fail line.mistake("the rules have no \"delivery by {name}\"")
-}

@@ -43,47 +43,6 @@ test "a line that's wrong or repeated is refused" {
     == `3: "appeal received" is given twice`
 }
 
-// Returns why the plain case is refused with these events, which begin on line 3.
-fn refusal_with(events: [Str]) -> Text {
-  refusal(
-    () => edited_case("appeal", events.map(event => "{event}: 2026-03-20\n").join("") + "appeal")
-  )
-}
-
-const request = "review requested"
-const acceptance = "late request accepted"
-const withdrawal = "review withdrawn"
-const outcome = "review outcome sent by post"
-
-test "a request is refused while a review is open" {
-  expect refusal_with([request, request]) == "4: a review is already open"
-  expect refusal_with([request, "extension until", request]) == "5: a review is already open"
-  expect refusal_with([request, outcome, request, outcome, request]) == "accepted"
-}
-
-test "an outcome is refused while no review is open, if the case has a request anywhere" {
-  stray = "no review is open (each outcome needs its own request above it)"
-  expect refusal_with([outcome, request, outcome, outcome, request]) == "3: {stray}"
-  expect refusal_with([request, each(outcome, withdrawal), outcome]) == "5: {stray}"
-  expect refusal_with([outcome, "extension until", outcome]) == "accepted"
-}
-
-test "only an open review's request can be accepted, and only once" {
-  expect refusal_with([acceptance, request]) == "3: no review is open"
-  expect refusal_with([request, outcome, acceptance]) == "5: no review is open"
-  expect refusal_with([request, acceptance, acceptance])
-    == "5: the request has already been accepted"
-  expect refusal_with([request, acceptance, request]) == "5: a review is already open"
-  expect refusal_with([request, acceptance, outcome, request, acceptance]) == "accepted"
-}
-
-test "only an open review can be withdrawn" {
-  expect refusal_with([withdrawal]) == "3: no review is open"
-  expect refusal_with([request, each(outcome, withdrawal), withdrawal]) == "5: no review is open"
-  expect refusal_with([request, withdrawal, acceptance]) == "5: no review is open"
-  expect refusal_with([request, acceptance, withdrawal, request, acceptance]) == "accepted"
-}
-
 test "a case with more versions than memory holds is refused" {
   disputes = "extension until: 2026-05-01 or 2026-05-04\n".repeat(each(24, 64, 1000))
   expect refusal(() => edited_case("appeal", "{disputes}appeal"))
