@@ -4,8 +4,8 @@ import ./days { Day }
 import ./entries { Entry }
 import ./events { Event }
 import ./lines { Line, Mistake }
-import ./names
 import ./periods
+import ./plain_words
 import ./review_order
 import ./tribunal { Method }
 import ./versions { RecordedDate }
@@ -94,9 +94,7 @@ pub fn parse(entry: Entry, methods: [Method]) -> Case {
 
   // They might be two versions of one appeal, and then neither could be called late by itself.
   if entry.is_name_shared { fail entry.heading.mistake("another case has the same name") }
-  if has_event_in_name(entry.heading) {
-    fail entry.heading.mistake("the name has an event in it (each event goes on its own line)")
-  }
+  plain_words.refuse_hidden_event(entry.heading)
 
   var dates = List<RecordedDate>(), changes = List<Change<DateId>>()
   var decision: Notice<DateId>? = none, received: DateId? = none
@@ -167,19 +165,6 @@ fn record_notice(
 
 fn missing(entry: Entry, event: Event) -> Mistake {
   entry.heading.mistake("there's no \"{event.pattern()}\" line")
-}
-
-// An event whose line has run into the heading wouldn't be counted.
-fn has_event_in_name(heading: Line) -> Bool {
-  if not heading.value.has(':') { return false }
-
-  name = names.case_key(heading.value)
-  name.cut_last(':').0.split(':').any(before_colon => {
-    words = before_colon.trim()
-    Event.all.any(event => {
-      if event.has_method { words.contains(event.key) } else { words.ends_with(event.key) }
-    })
-  })
 }
 
 // Says that each of the entry's lines is an event of the case, in order, and that it has no others.

@@ -1,6 +1,7 @@
 // The days on which the tribunal is closed, and the file that lists them.
 import ./days { Day, Weekday }
 import ./lines { Line }
+import ./plain_words
 
 // Both ends are closed.
 pub data Closure { first: Day, last: Day, reason: Text }
@@ -80,8 +81,8 @@ pub fn Closures.first_open(self, from: Day) -> Day {
 pub fn parse(text: Str) -> List<Closure> {
   claim if succeeds { lists(result, lines.split(text)) }
 
-  // A file is refused only for a line that doesn't name real days in order, or that names others
-  // too.
+  // A file is refused only for a line that doesn't name real days in order, or whose reason may
+  // hide another.
   claim succeeds == every line in lines.split(text) { is_sound(line) }
 
   lines.split(text).map(line => parse_closure(line))
@@ -95,20 +96,14 @@ pub spec fn lists(listed: [Closure], written: [Line]) -> Bool {
 spec fn Closure.is_named_by(self, line: Line) -> Bool {
   days.spelled_by(first_date(line.key)) == @first
     and days.spelled_by(last_date(line.key)) == @last
-    and has_only_days_between(line.value, @first, @last)
-}
-
-spec fn has_only_days_between(text: Str, first: Day, last: Day) -> Bool {
-  days.find_joiner_of_number(text) is none and every date in days.dates_in(text) {
-    days.spelled_by(date) is some(day) and first <= day <= last
-  }
+    and plain_words.hides_no_day(line.value, day => @first <= day <= @last)
 }
 
 spec fn is_sound(line: Line) -> Bool {
   days.spelled_by(first_date(line.key)) is some(first)
     and days.spelled_by(last_date(line.key)) is some(last)
     and first <= last
-    and has_only_days_between(line.value, first, last)
+    and plain_words.hides_no_day(line.value, day => first <= day <= last)
 }
 
 spec fn first_date(key: Str) -> [u8] { key.cut_text(" to ").0 }
@@ -122,27 +117,11 @@ fn parse_closure(line: Line) -> Closure {
   first = line.date(from)
   last = line.date(to else from)
   if last < first { fail line.mistake("the closure ends before it begins") }
-  refuse_other_days(line, first, last)
+  plain_words.refuse_hidden_days(line, :reason, day => first <= day <= last)
 
   Closure {
     first,
     last,
     reason: if line.value.is_empty() { "a listed closure" } else { line.value },
-  }
-}
-
-// A date in the reason may be a day that the clerk meant to close, so it can't be passed over.
-fn refuse_other_days(line: Line, first: Day, last: Day) {
-  claim succeeds == has_only_days_between(line.value, first, last)
-
-  advice = "(closed days go before the colon, and a remark in a comment)"
-  for date in days.find_dates(line.value) {
-    if not (first <= line.date(date) <= last) {
-      fail line.mistake("{date} is inside the reason {advice}")
-    }
-  }
-
-  if days.find_joiner_of_number(line.value) is some(word) {
-    fail line.mistake("the reason has \"{word}\" before a number, which may be a date {advice}")
   }
 }

@@ -1,6 +1,7 @@
 // Dates as they're recorded, with each version of one that's disputed.
 import ./days { Day }
 import ./lines { Line }
+import ./plain_words
 
 // The sources are what the version rests on, such as a postmark.
 pub data Version { day: Day, sources: List<Text> = [] }
@@ -39,7 +40,7 @@ pub fn parse(line: Line) -> RecordedDate {
     parse_listed(line)
   }
 
-  refuse_other_dates(line, versions)
+  plain_words.refuse_hidden_days(line, :source, day => versions.any(version => version.day == day))
   RecordedDate {
     event: line.key,
     line: line.number,
@@ -123,28 +124,6 @@ fn parse_listed(line: Line) -> Versions {
   }
 }
 
-// A date in a source may be a version that the clerk meant to record, so it can't be passed over.
-fn refuse_other_dates(line: Line, versions: [Version]) {
-  claim succeeds == has_every_date(versions, line)
-
-  for date in days.find_dates(line.value) {
-    day = line.date(date)
-    if not versions.any(version => version.day == day) {
-      fail line.mistake(
-        "{date} is inside a source (another version goes after \"or\", and a remark in a comment)"
-      )
-    }
-  }
-
-  // Outside its sources, the line has only dates after these words.
-  if days.find_joiner_of_number(line.value) is some(word) {
-    fail line.mistake(
-      "a source has \"{word}\" before a number, which may be a date "
-        + "(another version goes outside the parentheses, and a remark in a comment)"
-    )
-  }
-}
-
 fn add_version(edit versions: List<Version>, day: Day, source: Str) {
   if not versions.any(version => version.day == day) { versions.push(Version { day }) }
   if not source.is_empty()
@@ -154,7 +133,7 @@ fn add_version(edit versions: List<Version>, day: Day, source: Str) {
 }
 
 // Says that the versions are just the dates that the line has outside parentheses, or if it has a
-// "to" there, the days of a sound span. It has no other date anywhere.
+// "to" there, the days of a sound span. Its sources hide no other day.
 pub spec fn RecordedDate.records(self, line: Line) -> Bool {
   tokens = tokens_in(line.value)
   has_to = tokens.has(:word_to)
@@ -162,13 +141,7 @@ pub spec fn RecordedDate.records(self, line: Line) -> Bool {
     and @line == line.number
     and (if has_to { is_span_of(@versions, tokens) } else { has_just(@versions, tokens) })
     and @is_span == (has_to and @versions.size > 1)
-    and has_every_date(@versions, line)
-}
-
-spec fn has_every_date(versions: [Version], line: Line) -> Bool {
-  days.find_joiner_of_number(line.value) is none and every date in days.dates_in(line.value) {
-    any version in versions { days.spelled_by(date) == version.day }
-  }
+    and plain_words.hides_no_day(line.value, day => any version in @versions { version.day == day })
 }
 
 spec fn has_just(versions: [Version], written: [Token]) -> Bool {
