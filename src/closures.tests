@@ -49,26 +49,3 @@ test "no closure is lost, however its lines end" {
   expect parse("# Easter{ending}2026-04-03: Friday{ending}2026-04-06: Monday").size == 2
   expect parse("2026-04-03{ending}Monday") fails Mistake { line: 2, .. }
 }
-
-test "closed days can't be lost in a reason" {
-  text = each(
-    "2026-04-03: Good Friday, 2026-04-06: Easter Monday",
-    "2026-04-03: Easter: Friday2026-04-06 to 2026-04-07 : Monday",
-    "2026-04-03: To 2026-04-06",
-    "2026-04-07: Easter Monday: moved from 2026-04-06",
-  )
-  expect parse(text) fails Mistake {
-    line: 1,
-    message: "2026-04-06 is inside the reason (closed days go before the colon, and a remark in a comment)",
-  }
-}
-
-test "a reason may mention a date that the closure covers" {
-  expect parse("2026-12-26 to 2026-12-28: Boxing Day: moved from 2026-12-26") == [
-    Closure {
-      first: on("2026-12-26"),
-      last: on("2026-12-28"),
-      reason: "Boxing Day: moved from 2026-12-26",
-    },
-  ]
-}

@@ -5,9 +5,10 @@ import ./cases { Case }
 import ./closures { Closure, Closures }
 import ./days { Day }
 import ./entries
-import ./lines { Mistake }
+import ./lines { Line, Mistake }
 import ./main
 import ./tribunal { Tribunal }
+import ./versions { RecordedDate }
 
 // Reads a date without the code that's being tested.
 pub fn on(text: Str) -> Day {
@@ -43,6 +44,11 @@ pub fn usual_tribunal() -> Tribunal { tribunal.parse(usual_rules, usual_closures
 // The first event is on line 2.
 pub fn case_of(events: Str) -> Case {
   cases.parse(entries.split("case: A\n{events}")[0], usual_tribunal().methods)
+}
+
+// Reads a date as if it were on line 4.
+pub fn recorded(value: Str) -> RecordedDate {
+  versions.parse(Line { number: 4, key: "appeal received", value })
 }
 
 // Returns the mistake's line and message, as in "2: no review is open", or else "accepted". A

@@ -103,18 +103,3 @@ test "a damaged file gives a verdict or a refusal, and never both" (position: u1
     }
   })
 }
-
-test "an appeal isn't called late while a date in a source goes uncounted" with scenarios {
-  // It's in time if the decision was sent on 2026-03-10.
-  source = each("log; the postmark says 2026-03-10", "log/or 2026-03-10", "or\u{a0}2026-03-10")
-  ran = run_on(usual_rules, late_case.replace("2026-03-02", "2026-03-02 ({source})"))
-  expect ran.stdout == "" and ran.exit_code == 1
-}
-
-test "an appeal isn't called late while a date in a reason goes uncounted" with scenarios {
-  // Its time ends on Good Friday, so it's in time if Easter Monday is closed too.
-  reason = each("Easter, until 2026-04-06", "Good Friday, 2026-04-06", "to\u{a0}2026-04-06")
-  events = late_case.replace("03-02", "03-04").replace("04-02", "04-07")
-  ran = run_on(usual_rules, events, closures: "2026-04-03: {reason}")
-  expect ran.stdout == "" and ran.exit_code == 2
-}

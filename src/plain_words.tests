@@ -1,13 +1,60 @@
-// Sources, reasons and names are plain words, so what the clerk meant to record mustn't hide there.
 import server/scenarios { CommandResult }
 import ./cases
-import ./closures
+import ./closures { Closure }
 import ./entries
-import ./helpers { Gap, case_of, is_read, run_on, usual_rules, usual_tribunal }
+import ./helpers { Gap, case_of, is_read, on, recorded, run_on, usual_rules, usual_tribunal }
+import ./lines { Mistake }
+import ./versions { Version }
+
+// Sources.
+
+test "a version can't be lost in a source" {
+  value = each(
+    "2026-03-02 (or 2026-03-10)",
+    "2026-03-01 or 2026-03-02 (log,OR  2026-03-10, postmark)",
+    "2026-03-02 (note or letter of 2026-03-10)",
+    "2026-03-02 (café—2026-03-10é) or 2026-03-03",
+  )
+  expect recorded(value) fails Mistake {
+    line: 4,
+    message: `2026-03-10 is inside a source (another version goes after "or", and a remark in a comment)`,
+  }
+}
+
+test "a date that doesn't exist is refused in a source too" {
+  expect recorded("2026-03-02 (or 2026-02-30)") fails Mistake {
+    line: 4,
+    message: `"2026-02-30" isn't a real date in the form YYYY-MM-DD`,
+  }
+}
+
+test "a source may mention a date that's one of the versions" {
+  expect recorded("2026-03-02 (TC/2026/0412, before 2026-03-10) or 2026-03-10").versions == [
+    Version { day: on("2026-03-02"), sources: ["TC/2026/0412, before 2026-03-10"] },
+    Version { day: on("2026-03-10") },
+  ]
+}
+
+test "the word to is plain words in a source" {
+  date = recorded("2026-03-02 (sent to the agent) or 2026-03-06 (2026-03-02 to 2026-03-06)")
+  expect not date.is_span and date.versions.size == 2
+  expect recorded("2026-03-02 to 2026-03-03 (to or from)").versions[1].sources == ["to or from"]
+}
+
+test "a span's source may mention its days, and no others" {
+  expect recorded("2026-03-02 to 2026-03-06 (likely 2026-03-04)").versions.size == 5
+  expect recorded("2026-03-02 to 2026-03-06 (or 2026-03-07)") fails Mistake { line: 4, .. }
+}
 
 // It's in time if the decision was sent on 10 March.
-fn run_with_decision(sent: Str) -> CommandResult {
-  run_on(usual_rules, "case: A\ndecision sent by email: {sent}\nappeal received: 2026-04-08")
+fn run_with_decision(sent: Str, received: Str = "2026-04-08") -> CommandResult {
+  run_on(usual_rules, "case: A\ndecision sent by email: {sent}\nappeal received: {received}")
+}
+
+test "an appeal isn't called late while a date in a source goes uncounted" with scenarios {
+  source = each("log; the postmark says 2026-03-10", "log/or 2026-03-10", "or\u{a0}2026-03-10")
+  ran = run_with_decision("2026-03-02 ({source})", received: "2026-04-02")
+  expect ran.stdout == "" and ran.exit_code == 1
 }
 
 test "a date in another form can't be lost in a source" with scenarios {
@@ -25,15 +72,6 @@ test "a date in another form can't be lost in a source" with scenarios {
   }
 }
 
-test "a date in another form can't be lost in a reason" with scenarios {
-  events = "case: A\ndecision sent by email: 2026-03-04\nappeal received: 2026-04-07"
-  expect run_on(usual_rules, events, closures: "2026-04-03: Easter, to 6 April") == CommandResult {
-    exit_code: 2,
-    stderr: `in-time: closures:1: the reason has "to" before a number, which may be a date `
-      + "(closed days go before the colon, and a remark in a comment)\n",
-  }
-}
-
 test "other words in a source stay plain" with scenarios {
   sent = each(
     "2026-03-02 (sent to the agent or his clerk)",
@@ -44,6 +82,53 @@ test "other words in a source stay plain" with scenarios {
   ran = run_with_decision(sent)
   expect ran.stdout.starts_with("Case A: LATE\n") and ran.exit_code == 0
 }
+
+// Reasons.
+
+test "closed days can't be lost in a reason" {
+  text = each(
+    "2026-04-03: Good Friday, 2026-04-06: Easter Monday",
+    "2026-04-03: Easter: Friday2026-04-06 to 2026-04-07 : Monday",
+    "2026-04-03: To 2026-04-06",
+    "2026-04-07: Easter Monday: moved from 2026-04-06",
+  )
+  expect closures.parse(text) fails Mistake {
+    line: 1,
+    message: "2026-04-06 is inside the reason (closed days go before the colon, and a remark in a comment)",
+  }
+}
+
+test "a reason may mention a date that the closure covers" {
+  expect closures.parse("2026-12-26 to 2026-12-28: Boxing Day: moved from 2026-12-26") == [
+    Closure {
+      first: on("2026-12-26"),
+      last: on("2026-12-28"),
+      reason: "Boxing Day: moved from 2026-12-26",
+    },
+  ]
+}
+
+// Its time ends on Good Friday, so it's in time if Easter Monday is closed too.
+fn run_with_closure(closure: Str) -> CommandResult {
+  events = "case: A\ndecision sent by email: 2026-03-04\nappeal received: 2026-04-07"
+  run_on(usual_rules, events, closures: closure)
+}
+
+test "an appeal isn't called late while a date in a reason goes uncounted" with scenarios {
+  reason = each("Easter, until 2026-04-06", "Good Friday, 2026-04-06", "to\u{a0}2026-04-06")
+  ran = run_with_closure("2026-04-03: {reason}")
+  expect ran.stdout == "" and ran.exit_code == 2
+}
+
+test "a date in another form can't be lost in a reason" with scenarios {
+  expect run_with_closure("2026-04-03: Easter, to 6 April") == CommandResult {
+    exit_code: 2,
+    stderr: `in-time: closures:1: the reason has "to" before a number, which may be a date `
+      + "(closed days go before the colon, and a remark in a comment)\n",
+  }
+}
+
+// Both, with generated words.
 
 // Every line below counts 2026-03-02, and none counts 2026-03-10.
 type Kind = joiner | number | counted_date | other_date | plain
@@ -99,6 +184,8 @@ test "a source or a reason is refused just when it may hold a day that isn't cou
     expect is_read(() => closures.parse(closure.replace("_", text))) == is_plain
   }
 }
+
+// Names.
 
 // It's in time if an extension is counted.
 fn run_with_name(name: Str) -> CommandResult {

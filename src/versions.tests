@@ -1,7 +1,5 @@
-import ./helpers { on }
+import ./helpers { on, recorded }
 import ./lines { Mistake }
-
-fn recorded(value: Str) -> RecordedDate { parse(Line { number: 4, key: "appeal received", value }) }
 
 test "a date that nobody disputes has one version" {
   expect recorded("2026-03-02") == RecordedDate {
@@ -38,33 +36,6 @@ test "no version is skipped because it can't be read" {
     "2026-03-02 (log or 2026-03-05 (postmark)",
   )
   expect recorded(value) fails Mistake { line: 4, .. }
-}
-
-test "a version can't be lost in a source" {
-  value = each(
-    "2026-03-02 (or 2026-03-10)",
-    "2026-03-01 or 2026-03-02 (log,OR  2026-03-10, postmark)",
-    "2026-03-02 (note or letter of 2026-03-10)",
-    "2026-03-02 (café—2026-03-10é) or 2026-03-03",
-  )
-  expect recorded(value) fails Mistake {
-    line: 4,
-    message: `2026-03-10 is inside a source (another version goes after "or", and a remark in a comment)`,
-  }
-}
-
-test "a date that doesn't exist is refused in a source too" {
-  expect recorded("2026-03-02 (or 2026-02-30)") fails Mistake {
-    line: 4,
-    message: `"2026-02-30" isn't a real date in the form YYYY-MM-DD`,
-  }
-}
-
-test "a source may mention a date that's one of the versions" {
-  expect recorded("2026-03-02 (TC/2026/0412, before 2026-03-10) or 2026-03-10").versions == [
-    Version { day: on("2026-03-02"), sources: ["TC/2026/0412, before 2026-03-10"] },
-    Version { day: on("2026-03-10") },
-  ]
 }
 
 test "each day of a span is a version, with the span's source" {
@@ -113,17 +84,6 @@ test "a span that's written wrongly is refused" {
 
   (value, message) = wrong[each(0..wrong.size)]
   expect recorded(value) fails Mistake { line: 4, message }
-}
-
-test "the word to is plain words in a source" {
-  date = recorded("2026-03-02 (sent to the agent) or 2026-03-06 (2026-03-02 to 2026-03-06)")
-  expect not date.is_span and date.versions.size == 2
-  expect recorded("2026-03-02 to 2026-03-03 (to or from)").versions[1].sources == ["to or from"]
-}
-
-test "a span's source may mention its days, and no others" {
-  expect recorded("2026-03-02 to 2026-03-06 (likely 2026-03-04)").versions.size == 5
-  expect recorded("2026-03-02 to 2026-03-06 (or 2026-03-07)") fails Mistake { line: 4, .. }
 }
 
 test "each version of one date meets each version of the others" {
