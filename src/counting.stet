@@ -1,5 +1,12 @@
 // Works out an appeal's deadline from its dates, and keeps each stage so that it can be shown.
-part promises
+//
+// All the code that runs is in this file, and starts at `count`. Its claims hold it to two other
+// statements of the rules, which are kept apart so that one slip can't change them all:
+// - stage_rules.stet has the `follows` functions, which say that each stage that's shown is right.
+// - standing.stet gives the deadline as a plain value, from which promises.stet proves that no
+//   extension or review costs an appellant time.
+// A change to a rule has to be made here and in both of those.
+part promises, stage_rules, standing
 
 import ./days { Day, past_calendar }
 import ./periods { Period }
@@ -109,15 +116,6 @@ pub fn count(tribunal: Tribunal, timeline: Timeline<Day>) -> Count {
   }
 
   Count { timeline, stages, deadline, review }
-}
-
-spec fn restart_day(cause: Cause) -> Day? {
-  match cause {
-    :lapse(_, lapse) => lapse.day
-    :outcome(delivery) => delivery.day
-    :withdrawal(day) => day
-    else => none
-  }
 }
 
 fn start_clock(tribunal: Tribunal, decision: Notice<Day>) -> Stage {
@@ -234,209 +232,4 @@ fn deliver(tribunal: Tribunal, notice: Notice<Day>) -> Delivery {
   }
 
   Delivery { notice, allowance_end, day }
-}
-
-// The deadline as a value, which is `past_calendar` if it can't be counted.
-
-pub spec data Standing { deadline: Int, review: Review } where deadline <= past_calendar
-
-pub spec fn Standing.makes_late(self, received: Day) -> Bool {
-  @review is not :pending and received > @deadline
-}
-
-pub spec fn final_standing(
-  tribunal: Tribunal,
-  decision: Notice<Day>,
-  changes: [Change<Day>],
-) -> Standing {
-  standing_after_all(tribunal, changes, first_standing(tribunal, decision))
-}
-
-spec fn first_standing(tribunal: Tribunal, decision: Notice<Day>) -> Standing {
-  delivered = delivery_day(tribunal, decision)
-  end = tribunal.time_to_appeal.last_day(delivered, tribunal.day_one, tribunal.closures)
-  Standing { deadline: tribunal.closures.next_open(end), review: :over }
-}
-
-spec fn standing_after_all(
-  tribunal: Tribunal,
-  changes: [Change<Day>],
-  start: Standing,
-) -> Standing {
-  claim start.deadline <= result.deadline
-
-  first = changes.first() else return start
-  standing_after_all(
-    tribunal,
-    changes[1..],
-    standing_after_one(tribunal, first, changes[1..], start),
-  )
-}
-
-spec fn standing_after_one(
-  tribunal: Tribunal,
-  change: Change<Day>,
-  below: [Change<Day>],
-  start: Standing,
-) -> Standing {
-  match change {
-    :request(arrived) if arrived > start.deadline and acceptance_in(below) is none => Standing {
-      ..start,
-      review: :barred,
-    }
-    :request(arrived) => if tribunal.review_lapse is some(period) and not has_end(below) {
-      start.restarted(
-        tribunal,
-        period.last_day(lapse_start(arrived, below), :day_after, tribunal.closures),
-      )
-    } else {
-      Standing { ..start, review: :pending }
-    }
-    :acceptance(_) => start
-    :outcome(_) | :withdrawal(_) if start.review is :barred => Standing { ..start, review: :over }
-    :outcome(notice) => start.restarted(tribunal, delivery_day(tribunal, notice))
-    :withdrawal(day) => start.restarted(tribunal, day)
-    :extension_until(day) => start.extended(tribunal, day)
-    :extension_by(period) =>
-      start.extended(tribunal, period.last_day(start.deadline, :day_after, tribunal.closures))
-  }
-}
-
-spec fn has_end(changes: [Change<Day>]) -> Bool {
-  any change in changes { change is :outcome(_) | :withdrawal(_) }
-}
-
-spec fn lapse_start(arrived: Day, below: [Change<Day>]) -> Day {
-  if acceptance_in(below) is some(accepted) and accepted > arrived { accepted } else { arrived }
-}
-
-spec fn acceptance_in(below: [Change<Day>]) -> Day? {
-  match try below.first() {
-    :acceptance(day) => day
-    :outcome(_) | :withdrawal(_) => none
-    else => acceptance_in(below[1..])
-  }
-}
-
-spec fn Standing.extended(self, tribunal: Tribunal, end: Int) -> Standing {
-  Standing { ..self, deadline: tribunal.closures.next_open(max(end, @deadline)) }
-}
-
-spec fn Standing.restarted(self, tribunal: Tribunal, ended: Int) -> Standing {
-  end = tribunal.time_after_review.last_day(ended, tribunal.day_one, tribunal.closures)
-  Standing { ..@extended(tribunal, end), review: :over }
-}
-
-spec fn delivery_day(tribunal: Tribunal, notice: Notice<Day>) -> Int {
-  allowance_end = match notice.method.allowance {
-    some(allowance) => allowance.last_day(notice.sent, :day_after, tribunal.closures)
-    none => notice.sent
-  }
-
-  if notice.method.needs_open_day {
-    tribunal.closures.next_open(allowance_end)
-  } else {
-    allowance_end
-  }
-}
-
-// The counting rules, as the claims state them of each stage that's shown.
-
-pub spec fn Count.follows(self, tribunal: Tribunal) -> Bool {
-  changes = @timeline.changes
-  @stages.size == changes.size + 1
-    and @stages[0].follows_decision(tribunal, @timeline.decision)
-    and @deadline == @stages[changes.size].deadline
-    and @review == @stages[changes.size].review
-    and every at in 0..changes.size {
-      @stages[at + 1].follows_change(
-        tribunal,
-        changes[at],
-        changes[at + 1..],
-        @stages[at].deadline,
-        @stages[at].review,
-      )
-    }
-}
-
-spec fn Stage.follows_decision(self, tribunal: Tribunal, decision: Notice<Day>) -> Bool {
-  @cause is :decision(delivery)
-    and delivery.follows(tribunal, decision)
-    and tribunal.time_to_appeal.ends_on(@end, delivery.day, tribunal.day_one, tribunal.closures)
-    and tribunal.closures.is_first_open(@deadline, @end)
-    and @review is :over
-}
-
-spec fn Stage.follows_change(
-  self,
-  tribunal: Tribunal,
-  change: Change<Day>,
-  below: [Change<Day>],
-  in_force: Day,
-  review: Review,
-) -> Bool {
-  closures = tribunal.closures
-  is_counted = match change {
-    :request(arrived) => @follows_request(tribunal, arrived, below, in_force)
-    :acceptance(_) => @cause is :acceptance and @end == in_force and @review == review
-    :outcome(notice) if review is :barred =>
-      @cause == :barred_outcome(notice) and @end == in_force and @review is :over
-    :outcome(notice) => @cause is :outcome(delivery)
-      and delivery.follows(tribunal, notice)
-      and @restarts_on(tribunal, delivery.day)
-    :withdrawal(day) if review is :barred =>
-      @cause == :barred_withdrawal(day) and @end == in_force and @review is :over
-    :withdrawal(day) => @cause == :withdrawal(day) and @restarts_on(tribunal, day)
-    :extension_until(day) => @cause is :extension_until and @end == day and @review == review
-    :extension_by(period) => @cause is :extension_by(shown)
-      and shown == period
-      and period.ends_on(@end, in_force, :day_after, closures)
-      and @review == review
-  }
-
-  is_counted and closures.is_first_open(@deadline, max(@end, in_force))
-}
-
-spec fn Stage.follows_request(
-  self,
-  tribunal: Tribunal,
-  arrived: Day,
-  below: [Change<Day>],
-  in_force: Day,
-) -> Bool {
-  request = Request { arrived, accepted: acceptance_in(below) }
-  if arrived > in_force and request.accepted is none {
-    return @cause == :request(request) and @end == in_force and @review is :barred
-  }
-
-  if tribunal.review_lapse is some(period) and not has_end(below) {
-    return @cause is :lapse(shown, lapse)
-      and shown == request
-      and lapse.start == lapse_start(arrived, below)
-      and lapse.period == period
-      and period.ends_on(lapse.day, lapse.start, :day_after, tribunal.closures)
-      and @restarts_on(tribunal, lapse.day)
-  }
-
-  @cause == :request(request) and @end == in_force and @review is :pending
-}
-
-spec fn Stage.restarts_on(self, tribunal: Tribunal, ended: Day) -> Bool {
-  tribunal.time_after_review.ends_on(@end, ended, tribunal.day_one, tribunal.closures)
-    and @review is :over
-}
-
-spec fn Delivery.follows(self, tribunal: Tribunal, notice: Notice<Day>) -> Bool {
-  is_allowed_for = match notice.method.allowance {
-    some(allowance) => allowance.ends_on(@allowance_end, notice.sent, :day_after, tribunal.closures)
-    none => @allowance_end == notice.sent
-  }
-
-  is_placed = if notice.method.needs_open_day {
-    tribunal.closures.is_first_open(@day, @allowance_end)
-  } else {
-    @day == @allowance_end
-  }
-
-  @notice == notice and is_allowed_for and is_placed
 }
