@@ -1,4 +1,5 @@
 // What the clerk has recorded about one appeal, and how it's read from the case's lines.
+import ./combinations
 import ./counting { Change, Notice, Timeline }
 import ./days { Day }
 import ./entries { Entry }
@@ -23,7 +24,7 @@ pub type Case {
   claim every change in @events.changes { has_date_below(change, @dates.size) }
 
   // It has few enough versions to count them all.
-  claim versions.combination_count(@dates) <= versions.max_combinations
+  claim combinations.count(@dates) <= combinations.max_count
 
 spec fn has_date_below(change: Change<DateId>, count: Int) -> Bool {
   match change {
@@ -128,9 +129,9 @@ pub fn parse(entry: Entry, methods: [Method]) -> Case {
   }
 
   review_order.check(entry.body)
-  if versions.has_too_many_combinations(dates) {
+  if combinations.are_too_many(dates) {
     fail entry.heading.mistake(
-      "its dates can be combined in more than {versions.max_combinations.with_commas()} ways"
+      "its dates can be combined in more than {combinations.max_count.with_commas()} ways"
     )
   }
 

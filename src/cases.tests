@@ -43,27 +43,6 @@ test "a line that's wrong or repeated is refused" {
     == `3: "appeal received" is given twice`
 }
 
-test "a case with more versions than memory holds is refused" {
-  disputes = "extension until: 2026-05-01 or 2026-05-04\n".repeat(each(24, 64, 1000))
-  expect refusal(() => edited_case("appeal", "{disputes}appeal"))
-    == "1: its dates can be combined in more than 100,000 ways"
-}
-
-test "a case may have just 100,000 versions" {
-  ten_versions = List.filled_by(10, digit => "2026-05-1{digit}").join(" or ")
-  disputes = "extension until: {ten_versions}\n".repeat(5)
-  expect refusal(() => edited_case("appeal", "{disputes}appeal")) == "accepted"
-  expect refusal(() => edited_case("appeal", "{disputes.trim()} or 2026-05-20\nappeal"))
-    == "1: its dates can be combined in more than 100,000 ways"
-}
-
-test "each day of a span counts toward the 100,000" {
-  spans = "extension until: 2026-05-10 to 2026-05-19\n".repeat(4) + "extension until: 2026-05-10 to"
-  expect refusal(() => edited_case("appeal", "{spans} 2026-05-19\nappeal")) == "accepted"
-  expect refusal(() => edited_case("appeal", "{spans} 2026-05-20\nappeal"))
-    == "1: its dates can be combined in more than 100,000 ways"
-}
-
 test "a wrong date is named before a review that's out of order above it" with scenarios {
   events = """
     case: TC/49

@@ -58,6 +58,11 @@ pub fn refusal<T: Owned>(read: fn() -> T fails Mistake) -> Text {
   "accepted"
 }
 
+// The same for a sound case, once these events are put in from line 3.
+pub fn refusal_with(events: Str) -> Text {
+  refusal(() => case_of("decision sent by post: 2026-03-02\n{events}\nappeal received: 2026-04-07"))
+}
+
 pub fn is_read<T: Owned>(read: fn() -> T fails Mistake) -> Bool { refusal(read) == "accepted" }
 
 // What may be typed between two words.

@@ -1,10 +1,9 @@
 import server/scenarios { CommandResult }
-import ./helpers { case_of, lapsing_rules, refusal, run_on, usual_rules }
+import ./helpers { lapsing_rules, refusal_with, run_on, usual_rules }
 
 // Returns why a case is refused with these events, which begin on line 3.
-fn refusal_with(keys: [Str]) -> Text {
-  between = keys.map(key => "{key}: 2026-03-20\n").join("")
-  refusal(() => case_of("decision sent by post: 2026-03-02\n{between}appeal received: 2026-04-07"))
+fn check_order(keys: [Str]) -> Text {
+  refusal_with(keys.map(key => "{key}: 2026-03-20").join("\n"))
 }
 
 const request = "review requested"
@@ -13,32 +12,32 @@ const withdrawal = "review withdrawn"
 const outcome = "review outcome sent by post"
 
 test "a request is refused while a review is open" {
-  expect refusal_with([request, request]) == "4: a review is already open"
-  expect refusal_with([request, "extension until", request]) == "5: a review is already open"
-  expect refusal_with([request, outcome, request, outcome, request]) == "accepted"
+  expect check_order([request, request]) == "4: a review is already open"
+  expect check_order([request, "extension until", request]) == "5: a review is already open"
+  expect check_order([request, outcome, request, outcome, request]) == "accepted"
 }
 
 test "an outcome is refused while no review is open, if the case has a request anywhere" {
   stray = "no review is open (each outcome needs its own request above it)"
-  expect refusal_with([outcome, request, outcome, outcome, request]) == "3: {stray}"
-  expect refusal_with([request, each(outcome, withdrawal), outcome]) == "5: {stray}"
-  expect refusal_with([outcome, "extension until", outcome]) == "accepted"
+  expect check_order([outcome, request, outcome, outcome, request]) == "3: {stray}"
+  expect check_order([request, each(outcome, withdrawal), outcome]) == "5: {stray}"
+  expect check_order([outcome, "extension until", outcome]) == "accepted"
 }
 
 test "only an open review's request can be accepted, and only once" {
-  expect refusal_with([acceptance, request]) == "3: no review is open"
-  expect refusal_with([request, outcome, acceptance]) == "5: no review is open"
-  expect refusal_with([request, acceptance, acceptance])
+  expect check_order([acceptance, request]) == "3: no review is open"
+  expect check_order([request, outcome, acceptance]) == "5: no review is open"
+  expect check_order([request, acceptance, acceptance])
     == "5: the request has already been accepted"
-  expect refusal_with([request, acceptance, request]) == "5: a review is already open"
-  expect refusal_with([request, acceptance, outcome, request, acceptance]) == "accepted"
+  expect check_order([request, acceptance, request]) == "5: a review is already open"
+  expect check_order([request, acceptance, outcome, request, acceptance]) == "accepted"
 }
 
 test "only an open review can be withdrawn" {
-  expect refusal_with([withdrawal]) == "3: no review is open"
-  expect refusal_with([request, each(outcome, withdrawal), withdrawal]) == "5: no review is open"
-  expect refusal_with([request, withdrawal, acceptance]) == "5: no review is open"
-  expect refusal_with([request, acceptance, withdrawal, request, acceptance]) == "accepted"
+  expect check_order([withdrawal]) == "3: no review is open"
+  expect check_order([request, each(outcome, withdrawal), withdrawal]) == "5: no review is open"
+  expect check_order([request, withdrawal, acceptance]) == "5: no review is open"
+  expect check_order([request, acceptance, withdrawal, request, acceptance]) == "accepted"
 }
 
 test "reviews may follow each other, but their events have to be in order" with scenarios {

@@ -1,9 +1,9 @@
 // Counts a case under every version of its dates, and gives the verdict.
 import ./cases { Case, DateId }
+import ./combinations { is_combination }
 import ./counting { Count, Standing, final_standing }
 import ./days { Day }
 import ./tribunal { Tribunal }
-import ./versions { is_combination }
 
 pub type Verdict = in_time | late | depends
 
@@ -65,7 +65,7 @@ pub fn decide(tribunal: Tribunal, case: Case) -> Finding {
   }
 
   var trials = List<Trial>()
-  for dates in versions.combinations(case.dates) {
+  for dates in combinations.list(case.dates) {
     // Each trial so far has the timeline and the standing of its own version.
     invariant every trial in trials {
       is_combination(trial.dates, case.dates)

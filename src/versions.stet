@@ -1,4 +1,4 @@
-// Dates as they're recorded, with each version of one that's disputed.
+// Reads one line's date, with each of its versions if it's disputed or is a span.
 import ./days { Day }
 import ./lines { Line }
 import ./plain_words
@@ -92,7 +92,7 @@ fn parse_listed(line: Line) -> Versions {
       and not tokens_in(line.value).has(:word_to)
   }
 
-  var versions = List<Version>(), rest = line.value[..]
+  var versions = List<Version>(), rest = line.value[..], is_after_or = false
   spec var done: [Token] = []
   loop {
     invariant tokens_in(line.value) == done + tokens_in(rest) and not done.has(:word_to)
@@ -109,9 +109,10 @@ fn parse_listed(line: Line) -> Versions {
 
     (word, after_word) = first_word(after_source)
     if word.lower_ascii() == "to" {
-      is_first = rest.size == line.value.size
+      // `parse` has taken any "to" that's straight after the first date, so this one follows either
+      // that date's source or a later version.
       fail line.mistake(
-        if is_first { "a span's source goes after its last day" } else { joined_span }
+        if is_after_or { joined_span } else { "a span's source goes after its last day" }
       )
     }
 
@@ -121,6 +122,7 @@ fn parse_listed(line: Line) -> Versions {
 
     spec done += [Token.word_or]
     rest = after_word
+    is_after_or = true
   }
 }
 
@@ -237,77 +239,4 @@ fn first_source(line: Line, text: Str) -> (Str, Str) {
   if rest is some(after) and not source.has('(') { return (source.trim(), skip_spaces(after)) }
 
   fail line.mistake(`each "(" needs a ")" before the next "("`)
-}
-
-// Says that `chosen` has one recorded version of each date, in order.
-pub spec fn is_combination(chosen: [Day], dates: [RecordedDate]) -> Bool {
-  chosen.size == dates.size and every at in 0..dates.size {
-    any version in dates[at].versions { version.day == chosen[at] }
-  }
-}
-
-// Each combination is counted, kept and printed. This many take hundreds of megabytes.
-pub const max_combinations = 100_000
-
-pub spec fn combination_count(dates: [RecordedDate]) -> Int {
-  claim result >= 1
-
-  last = dates.last() else return 1
-  combination_count(dates[..dates.size - 1]) * last.versions.size
-}
-
-pub fn has_too_many_combinations(dates: [RecordedDate]) -> Bool {
-  claim result == (combination_count(dates) > max_combinations)
-
-  var count = 1
-  for at, date in dates {
-    // The whole product may not fit in an Int.
-    invariant count == min(combination_count(dates[..at]), max_combinations + 1)
-
-    count = min(count * date.versions.size, max_combinations + 1)
-  }
-
-  count > max_combinations
-}
-
-// Lists every way to choose one version of each date. The last date changes fastest.
-pub fn combinations(dates: [RecordedDate]) -> List<List<Day>> {
-  claim result.size == combination_count(dates)
-  claim every chosen in result { is_combination(chosen, dates) }
-  claim every chosen: [Day] {
-    if is_combination(chosen, dates) { result.has(chosen) }
-  }
-
-  var found: List<List<Day>> = [[]]
-  for at, date in dates {
-    invariant every chosen in found { is_combination(chosen, dates[..at]) }
-
-    // No combination of the dates so far is missing.
-    invariant every chosen: [Day] {
-      if is_combination(chosen, dates[..at]) { found.has(chosen) }
-    }
-
-    // Any longer combination is one that has been found, followed by a version of this date.
-    prove every chosen: [Day] {
-      if is_combination(chosen, dates[..at + 1]) {
-        is_combination(chosen[..at], dates[..at])
-          and found.has(chosen[..at])
-          and chosen == chosen[..at] + [chosen[at]]
-      }
-    }
-
-    found = extended(found, date.versions)
-  }
-
-  found
-}
-
-// Follows each start with each version.
-fn extended(starts: [List<Day>], versions: [Version]) -> List<List<Day>> {
-  claim result.size == starts.size * versions.size
-  claim every start in starts {
-    every version in versions { result.has(start + [version.day]) }
-  }
-
-  starts.flat_map(start => versions.map(version => start + [version.day]))
 }

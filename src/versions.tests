@@ -85,12 +85,3 @@ test "a span that's written wrongly is refused" {
   (value, message) = wrong[each(0..wrong.size)]
   expect recorded(value) fails Mistake { line: 4, message }
 }
-
-test "each version of one date meets each version of the others" {
-  dates = [
-    recorded("1970-01-02 or 1970-01-03"),
-    recorded("1970-01-06"),
-    recorded("1970-01-09 or 1970-01-08"),
-  ]
-  expect combinations(dates) == [[1, 5, 8], [1, 5, 7], [2, 5, 8], [2, 5, 7]]
-}
