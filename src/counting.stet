@@ -18,7 +18,7 @@ pub data Notice<When> { sent: When, method: Method }
 pub type Change<When> =
   | request(When)          // opens a review, on the day that the request arrived
   | acceptance(When)       // lets the open review's request in, however late it was
-  | outcome(Notice<When>)  // ends the open review, or is a whole review if none is open
+  | outcome(Notice<When>)  // ends the open review, or is a whole review in a case with no request
   | withdrawal(When)       // ends the open review
   | extension_until(When)
   | extension_by(Period)  // counted from the deadline in force

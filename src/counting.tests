@@ -49,19 +49,19 @@ fn deadline_after(changes: List<Change<Day>>) -> Day {
   count(usual_tribunal(), timeline).deadline
 }
 
-test "a review restarts the clock from its own delivery, even after time ran out" {
+test "an outcome restarts the clock from its own delivery, even after time ran out" {
   expect deadline_after([:outcome(notice("email", "2026-03-20"))]) == on("2026-04-20")
   expect deadline_after([:outcome(notice("post", "2026-05-01"))]) == on("2026-06-05")
 }
 
-test "the later of two reviews sets the deadline, in whichever order they're listed" {
+test "the later of two outcomes sets the deadline, in whichever order they're listed" {
   first: Change<Day> = :outcome(notice("email", "2026-03-20"))
   second: Change<Day> = :outcome(notice("email", "2026-05-20"))
   expect deadline_after([first, second]) == on("2026-06-22")
   expect deadline_after([second, first]) == on("2026-06-22")
 }
 
-test "a quick review takes no time away" {
+test "a quick outcome takes no time away" {
   expect deadline_after([:outcome(notice("email", "2026-03-02"))]) == on("2026-04-07")
 }
 
@@ -78,14 +78,14 @@ test "an extension until an earlier day changes nothing" {
 }
 
 test "an extension by a period runs from the deadline in force" {
-  review: Change<Day> = :outcome(notice("email", "2026-03-27"))
+  outcome: Change<Day> = :outcome(notice("email", "2026-03-27"))
   expect deadline_after([two_weeks]) == on("2026-04-21")
   expect deadline_after([two_weeks, two_weeks]) == on("2026-05-05")
-  expect deadline_after([review, two_weeks]) == on("2026-05-11")
-  expect deadline_after([two_weeks, review]) == on("2026-04-27")
+  expect deadline_after([outcome, two_weeks]) == on("2026-05-11")
+  expect deadline_after([two_weeks, outcome]) == on("2026-04-27")
 }
 
-test "a review doesn't cut a long extension short" {
+test "an outcome doesn't cut a long extension short" {
   expect deadline_after([
     :extension_until(on("2026-09-01")),
     :outcome(notice("email", "2026-03-27")),
@@ -93,11 +93,11 @@ test "a review doesn't cut a long extension short" {
 }
 
 type Few = Int where 1 <= it <= 40
-type Happening = review(Few) | until(Few) | by(Few, Unit)
+type Happening = outcome(Few) | until(Few) | by(Few, Unit)
 
 fn as_change(happening: Happening) -> Change<Day> {
   match happening {
-    :review(days_on) =>
+    :outcome(days_on) =>
       :outcome(Notice { ..notice("post", "2026-03-02"), sent: on("2026-03-02") + days_on })
     :until(days_on) => :extension_until(on("2026-03-25") + days_on)
     :by(amount, unit) => :extension_by(Period { amount, unit })

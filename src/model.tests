@@ -35,7 +35,7 @@ data Sending { route: Route, accounts: Accounts }
 type Happening =
   | request(Accounts)
   | acceptance(Accounts)
-  | review(Sending)
+  | outcome(Sending)
   | withdrawal(Accounts)
   | until(Accounts)
   | by(Length)
@@ -206,10 +206,10 @@ fn askings(happenings: [Happening]) -> List<Asking>? {
       :request(_) if not is_open => found.push(Asking { request: at })
       :acceptance(_) if is_open and found[found.size - 1].acceptance is none =>
         found[found.size - 1].acceptance = at
-      :review(_) | :withdrawal(_) if is_open => found[found.size - 1].end = at
+      :outcome(_) | :withdrawal(_) if is_open => found[found.size - 1].end = at
       :request(_) | :acceptance(_) | :withdrawal(_) => return none
-      :review(_) if happenings.any(other => other is :request(_)) => return none
-      :review(_) | :until(_) | :by(_) => {}
+      :outcome(_) if happenings.any(other => other is :request(_)) => return none
+      :outcome(_) | :until(_) | :by(_) => {}
     }
   }
 
@@ -258,9 +258,9 @@ fn World.sheet(self, dates: [Date]) -> Sheet {
         if not sheet.ask(self, asking, dates) { idle_end = asking.end }
       }
       :acceptance(_) => {}
-      :review(sent) if idle_end == at =>
+      :outcome(sent) if idle_end == at =>
         sheet.add(@date_at(at, dates), "Review outcome sent by {sent.route.name}, {no_restart}")
-      :review(sent) => {
+      :outcome(sent) => {
         title = "Clock restarts: review outcome"
         sheet.run_clock(self, title, sent.route, @date_at(at, dates), @after_review else @to_appeal)
       }
@@ -353,7 +353,7 @@ fn World.cases_file(self) -> Text {
       :request(arrived) => "review requested: {written(arrived)}\n"
       :acceptance(accepted) => "late request accepted: {written(accepted)}\n"
       :withdrawal(withdrawn) => "review withdrawn: {written(withdrawn)}\n"
-      :review(sent) => "review outcome sent by {sent.route.name}: {written(sent.accounts)}\n"
+      :outcome(sent) => "review outcome sent by {sent.route.name}: {written(sent.accounts)}\n"
       :until(granted) => "extension until: {written(granted)}\n"
       :by(length) => "extension by: {length.written()}\n"
     })
@@ -400,7 +400,7 @@ fn World.lines_before_appeal(self) -> List<Dated> {
       :request(arrived) => found.push(Dated("review requested", 3 + at, arrived))
       :acceptance(accepted) => found.push(Dated("late request accepted", 3 + at, accepted))
       :withdrawal(withdrawn) => found.push(Dated("review withdrawn", 3 + at, withdrawn))
-      :review(sent) =>
+      :outcome(sent) =>
         found.push(Dated("review outcome sent by {sent.route.name}", 3 + at, sent.accounts))
       :until(granted) => found.push(Dated("extension until", 3 + at, granted))
       :by(_) => {}
@@ -584,7 +584,7 @@ fn Happening.undisputed(self) -> Happening {
   match self {
     :request(accounts) => :request(accounts.undisputed())
     :acceptance(accounts) => :acceptance(accounts.undisputed())
-    :review(sent) => :review(Sending { ..sent, accounts: sent.accounts.undisputed() })
+    :outcome(sent) => :outcome(Sending { ..sent, accounts: sent.accounts.undisputed() })
     :withdrawal(accounts) => :withdrawal(accounts.undisputed())
     :until(accounts) => :until(accounts.undisputed())
     :by(length) => :by(length)
@@ -629,7 +629,7 @@ test "the right ones of five disputes are said to matter" with scenarios {
     decision: Sending { route: :post, accounts: dispute(0, 6) },
     happenings: [
       :until(dispute(28, 13)),
-      :review(Sending { route: :courier, accounts: dispute(3, 23) }),
+      :outcome(Sending { route: :courier, accounts: dispute(3, 23) }),
       :until(dispute(8, 41)),
     ],
     received: dispute(arrival, arrival + 1),
@@ -642,7 +642,7 @@ test "the right ones of five disputes are said to matter" with scenarios {
 test "each course that a review can take is counted as the model counts it" with scenarios {
   is_accepted = each(false, true)
   ends: List<Happening> = [
-    :review(Sending { route: :post, accounts: dispute(9, 24) }),
+    :outcome(Sending { route: :post, accounts: dispute(9, 24) }),
     :withdrawal(dispute(9, 24)),
   ]
 

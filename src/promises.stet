@@ -2,7 +2,10 @@
 part of counting
 
 // One more extension, at any point in a case, never makes its final deadline earlier or a timely
-// appeal late. Nor does an outcome that's a whole review, as it is if no review is open.
+// appeal late. Nor does one more outcome in a case with no request, where it's a whole review.
+//
+// The proof only needs no review to be open above that outcome. So it also covers one with no
+// request of its own in a case that has others, though review_order.stet refuses such a case.
 pub proof fn no_change_costs_time(
   tribunal: Tribunal,
   decision: Notice<Day>,

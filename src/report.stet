@@ -15,7 +15,7 @@ table headline(verdict: Verdict) -> Str {
   :depends => "DEPENDS ON A DISPUTED DATE"
 }
 
-table outcome(verdict: Verdict) -> Str {
+table answer(verdict: Verdict) -> Str {
   :in_time => "in time"
   :late    => "late"
   :depends => "it depends on the other dates"
@@ -49,9 +49,9 @@ pub fn write(tribunal: Tribunal, case: Case, finding: Finding) -> Text {
   }
 
   for at, trial in shown {
-    answer = if trial.count.is_late() { "late" } else { "in time" }
+    verdict: Verdict = if trial.count.is_late() { :late } else { :in_time }
     report.add("\n")
-    add_line(edit report, 1, "Version {at + 1} of {shown.size}: {answer}")
+    add_line(edit report, 1, "Version {at + 1} of {shown.size}: {answer(verdict)}")
     for line in assumptions(case.dates, trial.dates) + workings.rows(tribunal, trial.count) {
       add_line(edit report, 2, line)
     }
@@ -90,7 +90,7 @@ fn add_dispute(
     add_line(
       edit report,
       2,
-      "If {describe(date, version)}: {outcome(finding.verdict_if(id, version.day))}",
+      "If {describe(date, version)}: {answer(finding.verdict_if(id, version.day))}",
     )
   }
 }

@@ -46,12 +46,6 @@ pub fn parse(text: Str, take listed: List<Closure>) -> Tribunal {
     fail line.mistake("\"{line.key}\" isn't a rule")
   }
 
-  prove every line in rules {
-    line.key.starts_with(method_prefix)
-      or line.key is "time to appeal" | "time after review" | "review lapses after" | "day one"
-        | "closed on"
-  }
-
   if methods.is_empty() { fail missing("delivery by METHOD") }
 
   to_appeal = required(rules, "time to appeal")

@@ -20,7 +20,7 @@ test "one combination of two disputed dates is enough to save an appeal" {
   expect found.verdict == :depends
 }
 
-test "the date of a review or an extension can be disputed too" {
+test "the date of an outcome or an extension can be disputed too" {
   change = each(
     "review outcome sent by email: 2026-03-13 or 2026-03-16",
     "extension until: 2026-04-13 or 2026-04-16",
@@ -36,9 +36,9 @@ test "a dispute that moves the deadline, but not the answer, doesn't matter" {
   expect not finding("2026-03-02 or 2026-03-03", each("2026-04-01", "2026-04-03")).turns_on(0)
 }
 
-test "a dispute that a review has overtaken doesn't matter" {
-  review = "review outcome sent by email: 2026-03-13 or 2026-03-16"
-  found = finding("2026-03-02 or 2026-03-03", "2026-04-14", review)
+test "a dispute that an outcome has overtaken doesn't matter" {
+  outcome = "review outcome sent by email: 2026-03-13 or 2026-03-16"
+  found = finding("2026-03-02 or 2026-03-03", "2026-04-14", outcome)
   expect not found.turns_on(0) and not found.turns_on(1) and found.turns_on(2)
 }
 

@@ -39,7 +39,7 @@ test "a delivery and a deadline that move say so" {
     """
 }
 
-test "a review is counted below the decision" {
+test "an outcome is counted below the decision" {
   events = """
     decision sent by email: 2026-03-02
     review outcome sent by post: 2026-03-16
