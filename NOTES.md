@@ -73,8 +73,8 @@ Names:
 
 Sources and reasons:
 - A source may mention any of its line's versions, such as a day of its span, and a reason any day
-  that its line closes. Anything else in the form YYYY-MM-DD is refused, even if it's no real date or
-  is part of a longer number.
+  that its line closes. Anything else in the form YYYY-MM-DD is refused, even if it's no real date
+  or is part of a longer number.
 - A word is a run of letters and digits in any alphabet, and whatever else is between two words is
   passed over, so punctuation after `or` or `to` doesn't hide a number. `to: 6 April`,
   `log/or 10 March`, `1-to-1` and `ref TO/2026/0412` are refused, and `door 5` isn't.

@@ -1,16 +1,42 @@
 # Was the Appeal in Time
 
-Decides whether tax appeals arrived in time under a tribunal's own counting rules, shows the
-counting, and says when a disputed date would change the answer. Python's `calendar` validates the
-dates and counts the months.
+This command is for a tribunal's clerk, who has to work out whether a tax appeal arrived in time. It
+reads the tribunal's counting rules, the days on which it's closed, and the events of each case. It
+then prints a verdict for each case with the counting shown, and says when a disputed date would
+change the answer. Python's `calendar` validates the dates and counts the months.
 
-Building it takes Python 3.11 or later and a C compiler. Keep the folder out/in-time.foreign beside
-the program.
+## Running it
+You need Stet, Python 3.11 or later and a C compiler to build it. From this folder, these commands
+build the program and decide one case:
 
     stet release -o out/in-time
-    out/in-time examples/rules.txt examples/closures.txt examples/cases.txt
+    out/in-time examples/rules.txt examples/closures.txt examples/disputed.txt
 
-Each case is `IN TIME`, `LATE` or `DEPENDS ON A DISPUTED DATE`. The example's output begins:
+The first file, examples/rules.txt, has the tribunal's rules:
+
+    # An invented tribunal. Replace these rules with your own.
+    time to appeal: 30 days
+    time after review: 1 month
+    day one: the day after delivery
+    closed on: Saturday, Sunday
+    delivery by post: 2 open days
+    delivery by email: same day
+    delivery by courier: 3 days, or the next open day
+
+The second, examples/closures.txt, lists the other days on which it's closed:
+
+    2026-01-01: New Year's Day
+    2026-04-03: Good Friday
+    2026-04-06: Easter Monday
+    2026-12-24 to 2027-01-01: Winter recess
+
+The third, examples/disputed.txt, has a case in which the decision's date is disputed:
+
+    case: TC/2026/0412
+    decision sent by post: 2026-03-02 (revenue's log) or 2026-03-10 (postmark)
+    appeal received: 2026-04-08
+
+The program prints this report:
 
     Case TC/2026/0412: DEPENDS ON A DISPUTED DATE
       It's in time under 1 of the 2 versions of the dates, so it can't be called late.
@@ -30,48 +56,78 @@ Each case is `IN TIME`, `LATE` or `DEPENDS ON A DISPUTED DATE`. The example's ou
         Tue 2026-04-07  Deadline, moved to the next open day
         Wed 2026-04-08  Appeal received 1 day after the deadline
 
-A case with a mistake gets a message on standard error and no verdict, and the others are still
-decided. The exit code is 0 if every case got a verdict, 1 if one didn't, 2 if a file or the command
-line couldn't be used, and 3 if output was lost.
+      Version 2 of 2: in time
+        Taking "decision sent by post" (line 2) as Tue 2026-03-10 (postmark)
+        Tue 2026-03-10  Decision sent by post
+        Thu 2026-03-12  Counts as delivered after 2 open days
+        Sat 2026-04-11  End of 30 days after delivery
+        Sat 2026-04-11    Closed: Saturday
+        Sun 2026-04-12    Closed: Sunday
+        Mon 2026-04-13  Deadline, moved to the next open day
+        Wed 2026-04-08  Appeal received 5 days before the deadline
 
-## The three files
-They're UTF-8 text, with lines of `key: value`. Blank lines and lines that begin with `#` are
-skipped. A DATE is YYYY-MM-DD, and a PERIOD is like `30 days`, `2 open days` or `1 month`.
-Capitals don't matter in a method's name or a case's, in any alphabet, and `I`, `i`, `İ` and `ı`
-are one letter there. Other accents make a name different.
+Each verdict is `IN TIME`, `LATE` or `DEPENDS ON A DISPUTED DATE`. If the input looks mistyped, as
+when an appeal is dated before its decision, a caution follows the verdict. examples/cases.txt has
+more cases to try, with reviews, extensions and a span. If you move the program, keep the folder
+out/in-time.foreign beside it.
 
-| In the rules | Value |
+A case with a mistake is refused: it gets a message on standard error and no verdict, and the others
+are still decided. The exit code is 0 if every case got a verdict, 1 if one didn't, 2 if a file or
+the command line couldn't be used, and 3 if output was lost.
+
+## Writing the three files
+The files are UTF-8 text, with lines of `key: value`. Blank lines and lines that begin with `#` are
+skipped. A DATE is written as YYYY-MM-DD, and a PERIOD is like `30 days`, `2 open days` or
+`1 month`. NOTES.md has the finer rules.
+
+### The rules
+| Key | What it says |
 |-|-|
-| `time to appeal:` | A PERIOD, from the decision's delivery |
-| `time after review:` | A PERIOD, from the delivery of a review's outcome, or from its withdrawal or lapse. If it's left out, it's the time to appeal |
-| `review lapses after:` | A PERIOD, from the day after the request, or after its acceptance if that's later. If it's left out, reviews don't lapse |
-| `day one:` | `the day after delivery` or `the day of delivery` |
-| `closed on:` | Days of the week, as in `Saturday, Sunday`, or `none` |
-| `delivery by METHOD:` | `same day`, or a PERIOD after sending. Add `, or the next open day` if nothing counts as delivered on a closed day. Write a line for each method |
+| `time to appeal:` | This PERIOD runs from the decision's delivery. |
+| `time after review:` | This PERIOD runs from the delivery of a review's outcome, or from its withdrawal or lapse. If it's left out, it's the time to appeal. |
+| `review lapses after:` | This PERIOD starts on the day after the request, or after its acceptance if that's later. If it's left out, reviews don't lapse. |
+| `day one:` | It's either `the day after delivery` or `the day of delivery`. |
+| `closed on:` | It lists days of the week, as in `Saturday, Sunday`, or is `none`. |
+| `delivery by METHOD:` | It's `same day`, or a PERIOD after sending. Add `, or the next open day` if nothing counts as delivered on a closed day. Write a line for each method. |
 
-The closures have a line for each day or range, as in `2026-04-03: Good Friday` and
-`2026-12-24 to 2027-01-01: Winter recess`. One with no known end can run to `9999-12-31`, and a case
-whose count reaches it then gets no verdict.
+### The closures
+Write a line for each day or range, with its reason after the colon. A closure with no known end can
+run to `9999-12-31`, and a case whose count reaches it then gets no verdict.
 
-| In the cases | Value |
+### The cases
+| Key | What it says |
 |-|-|
-| `case:` | A name, which begins each case. It's refused if it has an event's key with its colon, as in `C extension until: 2026-05-01`, but `Re: Smith` is a good name |
-| `decision sent by METHOD:` | A DATE |
-| `review requested:` | The DATE on which the request arrived. It opens a review |
-| `late request accepted:` | A DATE. The open review's request was let in |
-| `review outcome sent by METHOD:` | A DATE. It ends the open review, and the clock restarts when it's delivered |
-| `review withdrawn:` | A DATE. It ends the open review, and the clock restarts on that day |
-| `extension until:` | A DATE |
-| `extension by:` | A PERIOD, from the deadline in force |
-| `appeal received:` | A DATE |
+| `case:` | It begins a case, and gives its name. |
+| `decision sent by METHOD:` | The decision was sent on this DATE. |
+| `review requested:` | A request arrived on this DATE, which opens a review. |
+| `late request accepted:` | The open review's request was let in on this DATE. |
+| `review outcome sent by METHOD:` | An outcome was sent on this DATE. It ends the open review, and the clock restarts when it's delivered. |
+| `review withdrawn:` | The open review ended on this DATE, and the clock restarts on that day. |
+| `extension until:` | More time was granted, until this DATE. |
+| `extension by:` | This PERIOD was granted, from the deadline in force. |
+| `appeal received:` | The appeal arrived on this DATE. |
 
 A case has one decision and one appeal, and any number of reviews and extensions, which are applied
-in the order that they're listed. Any of its dates can be disputed, with a source for each version
-if you like, as in `2026-03-02 (revenue's log) or 2026-03-10 (postmark)`. A date that's only in a
-source, or in a closure's reason, wouldn't be counted, so it's refused. So is the word `or` or `to`
-there if the next word begins with a digit, as in `(or 10 March)`, unless that's a DATE that the
-line counts. Put such a remark in a comment. Other words are plain, so a date in another form is
-neither counted nor refused in `(postmarked 10 March)`, `(or March 10)` or `Easter, until 6 April`.
+in the order that they're listed.
+
+Cases that have the same name are all refused, since they might be versions of one appeal. Capitals
+don't matter in a case's name or a method's, in any alphabet, and `I`, `i`, `İ` and `ı` are one
+letter there. Other accents make a name different.
+
+### Reviews
+A request counts if it arrived by the deadline in force at its line, or if it's accepted. If it
+doesn't count, its review does nothing, however it ends. If it counts and no end is recorded, the
+review lapses, which works as a withdrawal at the request's line. If the rules have no lapse, it's
+pending, and the appeal is in time whenever it arrived.
+
+In a case that records no request, each outcome is a whole review, and always restarts the clock. In
+any other, each outcome needs its own request above it, and the case is refused if one comes while
+no review is open. A case is also refused if it has a request while a review is open, an acceptance
+or a withdrawal while none is, or two acceptances of one request.
+
+### Disputed dates and spans
+Any of a case's dates can be disputed. Join its versions with `or`, and give each a source in
+parentheses if you like, as the example does. Every combination of the versions is counted.
 
 A date that's only known within a span is written with `to`, and one source if you like, as in
 `appeal received: 2026-04-03 to 2026-04-07 (drop box)`. Each of its days, open or closed, is a
@@ -80,37 +136,41 @@ and `or` on others. It's refused if a span ends before it begins, has an end tha
 a real date, has more than 90 days counting both ends, has a second `to` or a source before its
 `to`, or is joined to another version by `or`.
 
-Every day of a span is counted, but the report shows and numbers only the first and the last. Its
-`If` and `Taking` lines mark them like this:
+The report shows and numbers only a span's first and last days, and marks them as such. But the
+verdict, the cautions and the lines about each dispute go by all the days, so a dispute may be said
+to change the answer because of a day that isn't shown. If only days between the ends put the appeal
+in time, as can happen with a request whose review lapses, one of them is shown too, and is marked
+`a day inside the span`.
 
-    Fri 2026-04-03, the span's first day (drop box)
-    Tue 2026-04-07, the span's last day (drop box)
+### Sources, reasons and names
+These are plain words, and nothing in them is counted. So the program refuses what looks as if it
+was meant to be counted, and you should put such a remark in a comment.
+- A source or a reason is refused if it has a DATE that its line doesn't count.
+- It's also refused if the word after `or` or `to` begins with a digit, as in `(or 10 March)`,
+  unless that's a DATE that the line counts.
+- A case's name is refused if it has an event's key with its colon, as in
+  `C extension until: 2026-05-01`. `Re: Smith` is a good name.
 
-The verdict, the cautions and the lines about each dispute go by all the days. So a dispute may be
-said to change the answer because of a day that isn't shown. And if only days between the ends put
-the appeal in time, as can happen with a request whose review lapses, one of them is shown too,
-marked `a day inside the span`.
-
-A request counts if it arrived by the deadline in force at its line, or if it's accepted. If it
-doesn't count, its review does nothing, however it ends. If it counts and no end is recorded, the
-review lapses, which works as a withdrawal at the request's line. If the rules have no lapse, it's
-pending, and the appeal is in time whenever it arrived. In a case that records no request, each
-outcome is a whole review, and always restarts the clock. In any other, each outcome needs its own
-request above it, and the case is refused if one comes while no review is open. A case is also
-refused if it has a request while a review is open, an acceptance or a withdrawal while none is, or
-two acceptances of one request.
-
-Every combination of versions is counted, and is printed unless it has a day inside a span, so each
-disputed date at least doubles a case's report. Ten in one case take 0.1 seconds, and sixteen take 3
-seconds and 500 MB. A case with more than 100,000 combinations is refused. Each day of a span counts
-toward that, so two spans of 90 days get a verdict, and three don't. A file of 100,000 ordinary
-cases takes 6 seconds, or about a minute if half of its dates are spans of a week.
+## Limits
+- Names that only look alike are different cases, as are `O'Neil` and `O’Neil`, or `TC/2026/0412`
+  and `TC/2026/ 0412`.
+- An extension that's listed below a late request doesn't save it.
+- The cautions don't catch every slip, such as a closure that's a year too long, a year with
+  holidays missing, or a file that's cut short.
+- A mistyped `case:` line costs the case above it its verdict too.
+- A date in another form is neither counted nor refused in `(postmarked 10 March)`, `(or March 10)`
+  or `Easter, until 6 April`.
+- A case with more than 100,000 combinations of versions is refused. Each day of a span counts
+  toward that, so two spans of 90 days get a verdict, and three don't.
+- Each disputed date at least doubles a case's report. Ten in one case take 0.1 seconds, and sixteen
+  take 3 seconds and 500 MB. A file of 100,000 ordinary cases takes 6 seconds, or about a minute if
+  half of its dates are spans of a week.
 
 ## What's proved
-The proofs begin at the lines of the three files, and end at the first line of a case's report. They
-cover any run that doesn't crash or run out of memory.
+`stet prove` checks the proofs. They begin at the lines of the three files, and end at the first
+line of a case's report. They cover any run that doesn't crash or run out of memory.
 
-Reading, for a file or a case that's accepted:
+These hold for any file or case that's accepted:
 - Only blank lines and comments are skipped. Every other line is a rule, a closure, a case's name or
   an event, and reaches the count as it's written.
 - Each event belongs to the case that it's written under, and reviews and extensions keep their
@@ -127,7 +187,7 @@ Reading, for a file or a case that's accepted:
   before a colon.
 - No source or reason has a date in the form YYYY-MM-DD that its line doesn't count.
 
-Counting, under each combination of versions:
+These hold for the count under each combination of versions:
 - Allowances, time limits, lapses and extensions have exactly their stated length, in days, open days
   or months, whichever day is day one. None ends before its first day.
 - Requests count, and reviews restart the clock, lapse or stay pending, just as described above.
@@ -139,7 +199,7 @@ Counting, under each combination of versions:
 - An appeal is never late if it arrives by a date that was granted, or by a day on which a review
   restarts the clock.
 
-The verdict:
+These hold for the verdict:
 - A case that has been read is refused exactly when some version's deadline would be after the year
   9999.
 - No case is counted under more than 100,000 combinations of versions.
@@ -148,7 +208,7 @@ The verdict:
   exactly when it did so under none. So it's never late while a review is pending under any of them.
 - A report begins with its own case's name and verdict, and isn't changed before it's printed.
 
-What's chosen for the rest of the report, though printing it is only tested:
+These hold for what's chosen for the rest of the report, though printing it is only tested:
 - A combination is left out only if it has a day between a span's ends. If any combination is late,
   a late one is kept, and if any is in time, one that's in time is kept.
 - A dispute is found to change the answer exactly when two combinations that differ in that date
@@ -160,21 +220,19 @@ checked against Stet's own calendar, and one that differs stops the run with exi
 proofs rely on that check.
 
 ## What's only tested
-- Finding where each line ends, and evening out capitals and spaces, which decides whether two names
-  are the same. That's tried on every letter that has a capital.
-- Finding an `or` or a `to` before a number in a source or a reason, or an event's key in a name.
-- Which day of the week or unit of time each word names.
-- That sound rules and cases are accepted when they're read, and that their reading and the report
-  don't crash. The same goes for the calls to Python.
-- The wording of the report: the words for each verdict, the cautions, the lines about each dispute
-  and version, the sources, the marks on a span's days and the rows of the counting.
-- That a span's report stays short, that a span of one day gives the same report as that date alone,
-  and that cases with no span print as they did before there were spans.
-- That a count which runs into a closure with no end is refused quickly.
-- That each file is read from the right argument, that every case is printed, and the exit codes.
+`stet test --scripts` runs the tests, which are all that check the following:
+- The program finds where each line ends.
+- It evens out capitals and spaces, which decides whether two names are the same. That's tried on
+  every letter that has a capital.
+- It finds an `or` or a `to` before a number in a source or a reason, and an event's key in a name.
+- It knows which day of the week or unit of time each word names.
+- It accepts sound rules and cases when it reads them, and doesn't crash while it reads them, calls
+  Python or writes the report.
+- It words the report rightly. That covers the words for each verdict, the cautions, the lines about
+  each dispute and version, the sources, the marks on a span's days and the rows of the counting.
+- A span's report stays short, and a span of one day gives the same report as that date alone.
+- A count that runs into a closure with no end is refused quickly.
+- Each file is read from the right argument, every case is printed, and the exit code is right.
 
 src/model.tests runs the command on generated rules, closures and cases, and compares all that it
-prints with a slow model. It has three methods of delivery, ranges of closed days, periods of up to
-14 months, and up to ten requests, acceptances, outcomes, withdrawals and extensions. The decision,
-the appeal and the first three of those have up to four versions of their dates, or a span of up to
-five days. It also tries each course that one review can take, and spans that cross a deadline.
+prints with a slow model. Those cases mix reviews, extensions, disputed dates and spans.
