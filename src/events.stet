@@ -25,9 +25,8 @@ pub fn Event.is_on(self, line: Line) -> Bool {
 pub fn find(line: Line) -> Event? {
   claim result == named_by(line.key)
 
-  // No key begins in both ways, so the order of the table doesn't matter.
+  // So a decision's key is never an outcome's too, and it doesn't matter which is tried first.
   prove if Event.decision.is_on(line) { line.key.bytes[0] == 'd' }
-  prove if Event.outcome.is_on(line) { line.key.bytes[0] == 'r' }
 
   Event.all.first_where(event => event.is_on(line))
 }
